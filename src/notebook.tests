@@ -1,0 +1,86 @@
+import ./strikes { Foot }
+
+// Gaps of every scale, in ticks, with plenty of ties and near ties.
+type Gap = tiny(Tiny) | short(u8) | long(u16) | huge(u32)
+type Tiny = Int where 0 <= it <= 3
+type ChapterSize = Int where 1 <= it <= 40
+
+fn log_of(taps: [(Gap, Foot, u16)], places: Places) -> Log {
+  var log = Log { places }, time = 0
+  for (gap, foot, strength) in taps {
+    ticks = match gap {
+      :tiny(n) => n
+      :short(n) => Int(n)
+      :long(n) => Int(n)
+      :huge(n) => Int(n) / 16
+    }
+
+    time += ticks * tick_of(places)
+    log.strikes.push(Strike { time, foot, strength })
+  }
+
+  log
+}
+
+// The brief's promises, written out again without the check that `pack` makes.
+fn expect_survives(log: Log, tolerance: Tolerance, chapter_size: Size = usual_chapter_size) {
+  back = unpack(pack(log, tolerance, chapter_size))
+  expect back.places == log.places
+  expect back.strikes.map(strike => strike.foot) == log.strikes.map(strike => strike.foot)
+  expect back.strikes.map(strike => strike.time).is_sorted()
+  expect Set.of(back.strikes.map(strike => strike.time)).size
+    == Set.of(log.strikes.map(strike => strike.time)).size
+  for at, strike in back.strikes {
+    expect (strike.time - log.strikes[at].time).abs() <= tolerance
+    expect strike.time % tick_of(log.places) == 0
+  }
+}
+
+test "every strike survives" (
+  taps: List<(Gap, Foot, u16)>,
+  places: Places,
+  tolerance: Tolerance,
+  chapter_size: ChapterSize,
+) {
+  expect_survives(log_of(taps, places), tolerance, chapter_size)
+}
+
+test "a crowd of strikes survives at either end of time" {
+  start = each(0, time_limit - 500)
+  gap = each(0, 1)
+  strikes = List.filled_by(500, i => Strike { time: start + gap * i, foot: :left, strength: 9 })
+  expect_survives(Log { places: 6, strikes }, each(0, 5_000, 1_000_000), 100)
+}
+
+fn sample() -> List<u8> {
+  pack(
+    log_of(List.filled_by(40, i => (Gap.short(u8(120 + i % 7)), Foot.all[i % 2], u16(90 + i))), 3),
+    2_000,
+    25,
+  )
+}
+
+test "any changed byte, and any cut, is refused" {
+  bytes = sample()
+  flipped: u8 = each(1, 0x80, 0xff)
+  for at in 0..bytes.size {
+    expect restore(bytes[..at]) is none
+    var changed = copy bytes
+    changed[at] ^= flipped
+    expect restore(changed) is none
+  }
+}
+
+test "other files are told from damaged ones" {
+  expect open("1.5,L,3\n") fails :not_a_notebook
+  expect open("TAP9....") fails :unknown_version
+  expect open("TAP") fails Damaged {}
+}
+
+test "damage that has a right checksum can't cause a panic or disorder" (changes: List<(u16, u8)>) {
+  var bytes = sample()
+  bytes.truncate(bytes.size - 4)
+  for (at, byte) in changes { bytes[4 + Int(at) % (bytes.size - 4)] = byte }
+  bytes.put_le32(crc.crc32(0, bytes))
+  if restore(bytes) is some(log) { expect log.strikes.map(strike => strike.time).is_sorted() }
+}
