@@ -14,7 +14,7 @@ pub fn encode(strikes: [Strike], precision: Precision) -> List<u8> {
   var at = 0
   while at < strikes.size {
     end = at + phrase.first_size(strikes[at..])
-    code.put(edit encoder, performer.describe(strikes[at..end]))
+    code.put(edit encoder, performer.describe(strikes[at..end], none))
     at = end
   }
 

@@ -1,4 +1,5 @@
 // A phrase as the notebook describes it, with its times and strengths already rounded.
+import ./beat { Beat }
 import ./strength { Level }
 import ./strikes { Foot, Strike }
 import ./timeline { Offset }
@@ -8,10 +9,12 @@ pub const max_notes = 192
 // A longer pause than this ends a phrase, in microseconds.
 const longest_rest = 1_500_000
 
-// In free timing, a note's offset is from the note before.
+// The offset is from the beat if the note leads its spot, and otherwise from the note before.
 pub data Note { foot: Foot, level: Level, offset: Offset }
 
-pub data Phrase { notes: List<Note> } where 1 <= notes.size <= max_notes
+// A phrase with no beat is in free timing.
+pub data Phrase { notes: List<Note>, beat: Beat? }
+  where 1 <= notes.size <= max_notes and (beat?.spots.size else notes.size) == notes.size
 
 // How many of these strikes are in their first phrase. A run that's too long for one is cut at the
 // widest gap in the later half of what would fit.

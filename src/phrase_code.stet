@@ -44,7 +44,7 @@ pub fn PhraseCode.get(edit self, edit decoder: Decoder) -> Phrase {
     notes.push(Note { foot: touch.foot, level: touch.level, offset })
   }
 
-  Phrase { notes }
+  Phrase { notes, beat: none }
 }
 
 fn PhraseCode.put_offset(edit self, edit encoder: Encoder, offset: Offset, at: Int) {

@@ -1,0 +1,80 @@
+// A beat description: a tempo that may drift, and the place of each strike in its beats.
+
+// A position within a beat is counted in these parts of it.
+pub const whole_beat = 65536
+pub const max_slots = 6
+
+// How one beat is subdivided. Swung eighths are apart from straight ones, as a dancer has both.
+pub table Division | slots: Int {
+  whole            | 1
+  eighths          | 2
+  swung            | 2
+  triplets         | 3
+  sixteenths       | 4
+  sextuplets       | 6
+}
+
+pub const division_count = 6
+
+// Where a slot is taken to be, until the dancer shows otherwise.
+pub fn Division.nominal(self, slot: Int) -> Int {
+  if self == :swung { slot * whole_beat * 3 / 5 } else { slot * whole_beat / @slots }
+}
+
+// How closely the beat follows the dancer. When a strike is early or late, the beat moves by
+// `shift` 1024ths of that, and its length changes by `stretch` 1024ths.
+pub table Drift | shift: Int | stretch: Int {
+  steady        | 48         | 2
+  drifting      | 224        | 20
+  loose         | 448        | 64
+  rubato        | 768        | 192
+}
+
+// Tempos are 1% apart, from 300 beats a minute down to 40.
+pub const tempo_count = 204
+pub type Tempo = Int where 0 <= it < tempo_count
+
+const periods: List<Int> = list_periods()
+
+fn list_periods() -> List<Int> {
+  var list = List<Int>(), period = 200_000
+  for _ in 0..tempo_count {
+    list.push(period)
+    period += period / 100
+  }
+
+  list
+}
+
+// The length of a beat, in microseconds.
+pub fn period_of(tempo: Tempo) -> Int { periods[tempo] }
+
+pub fn nearest_tempo(period: Int) -> Tempo {
+  periods[..tempo_count - 1].partition_point(shorter => shorter + shorter / 200 < period)
+}
+
+// `beat` counts from the start of the phrase.
+pub data Spot { beat: u16, division: Division, slot: u8 } where slot < division.slots
+
+// The steps repeat about every so many beats, as they do in a bar.
+pub const max_cycle = 8
+pub type Cycle = Int where 1 <= it <= max_cycle
+
+// There's a spot for each strike. Strikes may share one, as in a flam or a jump.
+pub data Beat { tempo: Tempo, drift: Drift, cycle: Cycle, spots: List<Spot> }
+  where are_in_order(spots)
+
+fn are_in_order(spots: [Spot]) -> Bool {
+  first = spots.first() else return false
+  for at in 1..spots.size {
+    (before, spot) = (spots[at - 1], spots[at])
+    is_later_in_beat =
+      spot.beat == before.beat and spot.division == before.division and spot.slot >= before.slot
+    if not (spot.beat > before.beat or is_later_in_beat) { return false }
+  }
+
+  first.beat == 0
+}
+
+// Whether this strike is the first on its spot. Others are timed from the strike before them.
+pub fn Beat.leads(self, at: Size) -> Bool { at == 0 or @spots[at] != @spots[at - 1] }

@@ -1,0 +1,48 @@
+// What has been learned about where this dancer really places each slot, and each foot.
+import ./beat { Division, Spot, division_count, max_slots, whole_beat }
+import ./strikes { Foot }
+
+// A habit is the mean of what has been seen, and later of about this many recent strikes.
+const memory = 128
+
+// No slot moves further than this, so that the slots stay in order.
+const max_shift = whole_beat / 14
+const max_lean = 50_000
+
+// The shift is kept in 256ths, or small corrections would round to nothing.
+type Habit { fine_shift: Int = 0, seen: Int = 0 }
+
+fn Habit.shift(self) -> Int { @fine_shift / 256 }
+
+fn Habit.learn(edit self, lateness: Int, limit: Int) {
+  @seen = min(@seen + 1, memory)
+  @fine_shift = (@fine_shift + 256 * lateness / (@seen + 3)).clamp(-256 * limit, 256 * limit)
+}
+
+pub type Habits {
+  slots: [[Habit; max_slots]; division_count] = [[Habit {}; max_slots]; division_count],
+  left_lean: Habit = Habit {},  // in microseconds. The right foot leans as far the other way.
+}
+
+pub fn Habits.new() -> Habits { Habits {} }
+
+// Where in the beat the dancer puts this slot.
+pub fn Habits.position(self, division: Division, slot: Int) -> Int {
+  division.nominal(slot) + @slots[Int(division)][slot].shift()
+}
+
+// How late this foot tends to be, in microseconds.
+pub fn Habits.lean(self, foot: Foot) -> Int { side(foot) * @left_lean.shift() }
+
+fn side(foot: Foot) -> Int {
+  if foot == :left { 1 } else { -1 }
+}
+
+// `lateness` is what remained after the habits were allowed for. The first slot is the beat itself,
+// so it never moves.
+pub fn Habits.learn(edit self, spot: Spot, foot: Foot, lateness: Int, period: Int) {
+  @left_lean.learn(side(foot) * lateness / 4, max_lean)
+  if spot.slot > 0 {
+    @slots[Int(spot.division)][spot.slot].learn(lateness * whole_beat / period, max_shift)
+  }
+}
