@@ -78,3 +78,24 @@ fn are_in_order(spots: [Spot]) -> Bool {
 
 // Whether this strike is the first on its spot. Others are timed from the strike before them.
 pub fn Beat.leads(self, at: Size) -> Bool { at == 0 or @spots[at] != @spots[at - 1] }
+
+// One beat's rhythm, with a bit for each slot that's struck, and one for each that's struck more
+// than once. A rest is a whole beat that isn't struck.
+pub data Figure { division: Division = :whole, struck: u8 = 0, crowded: u8 = 0 }
+
+pub fn Figure.is_struck(self, slot: Int) -> Bool { ((@struck >> slot) & 1) == 1 }
+pub fn Figure.is_crowded(self, slot: Int) -> Bool { ((@crowded >> slot) & 1) == 1 }
+
+pub fn figures_of(spots: [Spot]) -> List<Figure> {
+  last = spots.last() else return []
+  var figures = List.filled(Int(last.beat) + 1, Figure {})
+  for spot in spots {
+    edit figure = figures[spot.beat]
+    bit = u8(1) << spot.slot
+    figure.division = spot.division
+    figure.crowded |= figure.struck & bit
+    figure.struck |= bit
+  }
+
+  figures
+}

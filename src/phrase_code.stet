@@ -1,73 +1,78 @@
 // The code for phrases, which loses nothing. It learns from each phrase, so they have to be read in
 // the order that they were written.
 //
-// A phrase is its number of notes, and then each note's offset, foot and strength.
+// A phrase is its beat description, or else its number of notes, and then each note's offset, foot
+// and strength.
+import ./beat { Beat, max_cycle, max_slots }
 import ./numbers { NumberCode }
 import ./phrase { Note, Phrase, max_notes }
 import ./range_coder { Chance, Damaged, Decoder, Encoder }
-import ./timeline { Offset }
-import ./touch_code { Touch, TouchCode }
-
-const gap_classes = 16
+import ./rhythm_code { RhythmCode }
+import ./timing_code { Role, TimingCode }
+import ./touch_code { Echo, Stress, Touch, TouchCode, echo_after }
 
 pub type PhraseCode {
-  gap_noise: Int,  // how many low bits of a gap are too fine to learn
-  size: NumberCode = NumberCode.new(5),
-  is_tied: Chance = Chance.percent(3),
-  pause: NumberCode = NumberCode.new(9),
-  gaps: [NumberCode; gap_classes] = [NumberCode.new(4); gap_classes],  // by the gap before
-  last_gap: Int = 0,
+  has_beat: Chance = Chance.percent(50),
+  free_size: NumberCode = NumberCode.new(4),
+  pub readonly rhythm: RhythmCode = RhythmCode.new(),
+  timing: TimingCode,
   touch: TouchCode = TouchCode.new(),
 }
 
-// `step` is the timeline's, in microseconds. Gaps are learned to about 4 ms.
-pub fn PhraseCode.new(step: Int) -> PhraseCode {
-  PhraseCode { gap_noise: u64(4_000 / step).bit_width() }
-}
+// `step` is the timeline's, in microseconds.
+pub fn PhraseCode.new(step: Int) -> PhraseCode { PhraseCode { timing: TimingCode.new(step) } }
 
 pub fn PhraseCode.put(edit self, edit encoder: Encoder, phrase: Phrase) {
-  @size.put(edit encoder, phrase.notes.size - 1)
+  encoder.put(edit @has_beat, phrase.beat is not none)
+  if phrase.beat is some(beat) {
+    @rhythm.put(edit encoder, beat)
+  } else {
+    @free_size.put(edit encoder, phrase.notes.size - 1)
+  }
+
+  var echoes = no_echoes
   for at, note in phrase.notes {
-    @put_offset(edit encoder, note.offset, at)
-    @touch.put(edit encoder, Touch { foot: note.foot, level: note.level })
+    cue = cue_for(phrase.beat, at)
+    touch = Touch { foot: note.foot, level: note.level }
+    @timing.put(edit encoder, note.offset, cue.role)
+    @touch.put(edit encoder, touch, cue.stress, echoes[cue.echo])
+    if cue.stress != :unknown { echoes[cue.echo] = echo_after(echoes[cue.echo], touch) }
   }
 }
 
 pub fn PhraseCode.get(edit self, edit decoder: Decoder) -> Phrase {
-  size = @size.get(edit decoder) + 1
+  beat: Beat? = if decoder.get(edit @has_beat) { @rhythm.get(edit decoder) } else { none }
+  size = beat?.spots.size else (@free_size.get(edit decoder) + 1)
   if size > max_notes { fail Damaged {} }
 
-  var notes = List<Note>()
+  var notes = List<Note>(), echoes = no_echoes
+  notes.reserve(size)
   for at in 0..size {
-    offset = @get_offset(edit decoder, at)
-    touch = @touch.get(edit decoder)
+    cue = cue_for(beat, at)
+    offset = @timing.get(edit decoder, cue.role)
+    touch = @touch.get(edit decoder, cue.stress, echoes[cue.echo])
+    if cue.stress != :unknown { echoes[cue.echo] = echo_after(echoes[cue.echo], touch) }
     notes.push(Note { foot: touch.foot, level: touch.level, offset })
   }
 
-  Phrase { notes, beat: none }
+  Phrase { notes, beat }
 }
 
-fn PhraseCode.put_offset(edit self, edit encoder: Encoder, offset: Offset, at: Int) {
-  encoder.put(edit @is_tied, offset is :tied)
-  :steps(steps) = offset else return
-  if at == 0 {
-    @pause.put(edit encoder, steps, @gap_noise)
-  } else {
-    @gaps[@gap_class()].put(edit encoder, steps, @gap_noise)
-    @last_gap = steps
+// Each slot of a cycle has an echo for its leading strike, and one for any that trail it.
+const no_echoes: [Echo?; 2 * max_cycle * max_slots] = [none; 2 * max_cycle * max_slots]
+
+// What both sides know about a note before it's coded. `echo` is a position among the echoes.
+type Cue { role: Role, stress: Stress, echo: Size }
+
+inline fn cue_for(beat: Beat?, at: Size) -> Cue {
+  known = beat
+    else return Cue { role: if at == 0 { :opening } else { :free }, stress: :unknown, echo: 0 }
+
+  spot = known.spots[at]
+  leads = known.leads(at)
+  Cue {
+    role: if at == 0 { :opening } else if leads { :leading } else { :trailing },
+    stress: if spot.slot == 0 { :on_beat } else { :off_beat },
+    echo: 2 * (Int(spot.beat % u16(known.cycle)) * max_slots + spot.slot) + Int(leads),
   }
-}
-
-fn PhraseCode.get_offset(edit self, edit decoder: Decoder, at: Int) -> Offset {
-  if decoder.get(edit @is_tied) { return :tied }
-  if at == 0 { return :steps(@pause.get(edit decoder, @gap_noise)) }
-  @last_gap = @gaps[@gap_class()].get(edit decoder, @gap_noise)
-  :steps(@last_gap)
-}
-
-// Sorts the last gap by its length, with two classes to each doubling.
-fn PhraseCode.gap_class(self) -> Int {
-  coarse = @last_gap >> @gap_noise
-  dropped = max(u64(coarse).bit_width() - 2, 0)
-  min(2 * dropped + (coarse >> dropped), gap_classes - 1)
 }

@@ -1,4 +1,5 @@
-// The code for a strike's foot and strength.
+// The code for a strike's foot and strength. On a beat, they're predicted by their echo, which is
+// how the same spot was struck in earlier cycles.
 import ./numbers { NumberCode }
 import ./range_coder { Chance, Damaged, Decoder, Encoder }
 import ./strength { Level }
@@ -6,33 +7,65 @@ import ./strikes { Foot }
 
 pub data Touch { foot: Foot, level: Level }
 
+// The last foot on a spot, and a running mean of its levels, in sixteenths.
+pub data Echo { foot: Foot, level: Int, count: Int }
+
+pub fn echo_after(echo: Echo?, touch: Touch) -> Echo {
+  before = echo else return Echo { foot: touch.foot, level: 16 * touch.level, count: 1 }
+  count = min(before.count + 1, 5)
+  Echo { foot: touch.foot, level: before.level + (16 * touch.level - before.level) / count, count }
+}
+
+pub type Stress = unknown | on_beat | off_beat
+
 pub type TouchCode {
   recent_feet: Int = 0,  // a bit for each of the last six strikes, which is 1 for the right foot
-  is_right: [Chance; 64] = [Chance.even(); 64],
-  usual_levels: [Int; 2] = [60 * 16; 2],  // a running mean for each foot, in sixteenths
-  surprise: NumberCode = NumberCode.new(2),
+  // a bit for each of the last three echoes, which is 1 if its foot was wrong
+  recent_echoes: Int = 0,
+
+  // By the recent feet, or from 64 on, by the echo's foot, the last foot and the recent echoes.
+  is_right: [Chance; 96] = [Chance.even(); 96],
+  usual_levels: [[Int; 2]; 3] = [[60 * 16; 2]; 3],      // by stress and foot, in sixteenths
+  surprises: [NumberCode; 5] = [NumberCode.new(2); 5],  // by stress, or else by the echo's count
 }
 
 pub fn TouchCode.new() -> TouchCode { TouchCode {} }
 
-pub fn TouchCode.put(edit self, edit encoder: Encoder, touch: Touch) {
-  encoder.put(edit @is_right[@recent_feet], touch.foot == :right)
-  @surprise.put_signed(edit encoder, touch.level - @expected_level(touch.foot))
-  @learn(touch)
+pub fn TouchCode.put(edit self, edit encoder: Encoder, touch: Touch, stress: Stress, echo: Echo?) {
+  encoder.put(edit @is_right[@foot_context(echo)], touch.foot == :right)
+  surprise = touch.level - @expected_level(touch.foot, stress, echo)
+  @surprises[level_context(stress, echo)].put_signed(edit encoder, surprise)
+  @learn(touch, stress, echo)
 }
 
-pub fn TouchCode.get(edit self, edit decoder: Decoder) -> Touch {
-  foot: Foot = if decoder.get(edit @is_right[@recent_feet]) { :right } else { :left }
-  surprise = @surprise.get_signed(edit decoder)
-  level = Level.of(@expected_level(foot) + surprise) else fail Damaged {}
-  @learn(Touch { foot, level })
+pub fn TouchCode.get(edit self, edit decoder: Decoder, stress: Stress, echo: Echo?) -> Touch {
+  foot: Foot = if decoder.get(edit @is_right[@foot_context(echo)]) { :right } else { :left }
+  surprise = @surprises[level_context(stress, echo)].get_signed(edit decoder)
+  level = Level.of(@expected_level(foot, stress, echo) + surprise) else fail Damaged {}
+  @learn(Touch { foot, level }, stress, echo)
   Touch { foot, level }
 }
 
-fn TouchCode.expected_level(self, foot: Foot) -> Int { (@usual_levels[Int(foot)] + 8) / 16 }
+fn TouchCode.foot_context(self, echo: Echo?) -> Int {
+  heard = echo else return @recent_feet
+  64 + 4 * @recent_echoes + 2 * Int(heard.foot) + @recent_feet % 2
+}
 
-fn TouchCode.learn(edit self, touch: Touch) {
+fn level_context(stress: Stress, echo: Echo?) -> Int {
+  heard = echo else return Int(stress)
+  if heard.count == 1 { 3 } else { 4 }
+}
+
+fn TouchCode.expected_level(self, foot: Foot, stress: Stress, echo: Echo?) -> Int {
+  ((echo?.level else @usual_levels[Int(stress)][Int(foot)]) + 8) / 16
+}
+
+fn TouchCode.learn(edit self, touch: Touch, stress: Stress, echo: Echo?) {
   @recent_feet = (2 * @recent_feet + Int(touch.foot)) % 64
-  edit usual = @usual_levels[Int(touch.foot)]
+  if echo is some(heard) {
+    @recent_echoes = (2 * @recent_echoes + Int(heard.foot != touch.foot)) % 8
+  }
+
+  edit usual = @usual_levels[Int(stress)][Int(touch.foot)]
   usual += (16 * touch.level - usual) / 8
 }
