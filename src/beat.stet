@@ -24,10 +24,10 @@ pub fn Division.nominal(self, slot: Int) -> Int {
 // How closely the beat follows the dancer. When a strike is early or late, the beat moves by
 // `shift` 1024ths of that, and its length changes by `stretch` 1024ths.
 pub table Drift | shift: Int | stretch: Int {
-  steady        | 48         | 2
-  drifting      | 224        | 20
-  loose         | 448        | 64
-  rubato        | 768        | 192
+  steady        | 64         | 4
+  drifting      | 208        | 28
+  loose         | 352        | 72
+  rubato        | 640        | 192
 }
 
 // Tempos are 1% apart, from 300 beats a minute down to 40.

@@ -1,25 +1,71 @@
 // A chapter is a run of phrases that's coded on its own, with nothing learned beforehand.
+import ./beat { Beat }
 import ./performer { Performer }
 import ./phrase
 import ./phrase_code { PhraseCode }
 import ./range_coder { Damaged, Decoder, Encoder }
+import ./search { Dancer }
 import ./strikes { Strike }
 import ./timeline { Precision }
 
 pub data Chapter { strike_count: Size, bytes: [u8] }
 
-pub fn encode(strikes: [Strike], precision: Precision) -> List<u8> {
-  var performer = Performer.new(precision)
-  var code = PhraseCode.new(performer.timeline.step()), encoder = Encoder.new()
-  var at = 0
-  while at < strikes.size {
-    end = at + phrase.first_size(strikes[at..])
-    code.put(edit encoder, performer.describe(strikes[at..end], none))
-    at = end
+// All that has been written and learned so far. A copy can try a phrase without committing to it.
+type Writer { performer: Performer, code: PhraseCode, encoder: Encoder, has_beat: Bool = false }
+
+fn Writer.new(precision: Precision) -> Writer {
+  performer = Performer.new(precision)
+  Writer { performer, code: PhraseCode.new(performer.timeline.step()), encoder: Encoder.new() }
+}
+
+// Returns this writer as it would be after one more phrase.
+fn Writer.after(self, strikes: [Strike], beat: Beat?) -> Writer {
+  claim result.has_beat == (beat is not none)
+
+  var next = copy self
+  next.code.put(edit next.encoder, next.performer.describe(strikes, beat))
+  next.has_beat = beat is not none
+  next
+}
+
+// Really writes the phrase in free timing and on each beat, and keeps whichever took fewest bits.
+fn Writer.after_cheapest(self, strikes: [Strike], beats: [Beat]) -> Writer {
+  // Free timing is used exactly when no beat takes fewer bits.
+  claim result.has_beat == any beat in beats {
+    @after(strikes, beat).encoder.spent() < @after(strikes, none).encoder.spent()
   }
 
-  var bytes = List<u8>()
-  encoder.finish(edit bytes)
+  claim result.has_beat or identical(result, @after(strikes, none))
+  claim every beat in beats {
+    result.encoder.spent() <= @after(strikes, beat).encoder.spent()
+  }
+
+  var best = @after(strikes, none)
+  for beat in beats {
+    rival = @after(strikes, beat)
+    if rival.encoder.spent() < best.encoder.spent() { best = rival }
+  }
+
+  best
+}
+
+fn Writer.dancer(self) -> Dancer {
+  // This is generous, since the search's own guesses at the beat are rough.
+  step = @performer.timeline.step()
+  spread = max(@code.timing.usual_departure() * step / 512, 10_000)
+  Dancer { habits: @performer.habits, spread, last_tempo: @code.rhythm.last_tempo }
+}
+
+pub fn encode(strikes: [Strike], precision: Precision) -> List<u8> {
+  var writer = Writer.new(precision), bytes = List<u8>(), at = 0
+  while at < strikes.size {
+    next = strikes[at..at + phrase.first_size(strikes[at..])]
+    writer = writer.after_cheapest(next, search.find_beats(next, writer.dancer()))
+    writer.encoder.drain(edit bytes)
+    at += next.size
+  }
+
+  writer.encoder.finish(edit bytes)
   bytes
 }
 

@@ -1,3 +1,4 @@
+import ./practice { scramble, time_step }
 import ./strikes { Foot }
 
 // Gaps of every scale, in ticks, with plenty of ties and near ties.
@@ -52,13 +53,28 @@ test "a crowd of strikes survives at either end of time" {
   expect_survives(Log { places: 6, strikes }, each(0, 5_000, 1_000_000), 100)
 }
 
-fn sample() -> List<u8> {
-  pack(
-    log_of(List.filled_by(40, i => (Gap.short(u8(120 + i % 7)), Foot.all[i % 2], u16(90 + i))), 3),
-    2_000,
-    25,
-  )
+type Jitter = Int where 0 <= it <= 60
+type Period = Int where 150 <= it <= 1600
+
+test "every strike survives on a beat, however sloppy" (
+  period: Period,
+  jitter: Jitter,
+  tolerance: u16,
+) {
+  var strikes = time_step(1000, 3, F64(period), 1.0, F64(jitter)) + scramble(60_000, 10)
+  strikes.sort_by(strike => strike.time)
+  expect_survives(Log { places: 3, strikes }, tolerance)
 }
+
+// Has a chapter on a beat, and one in free timing.
+const sample_log = Log {
+  places: 3,
+  strikes: time_step(1000, 4, 500.0, 1.0, 6.0) + scramble(60_000, 10),
+}
+
+const sample_bytes = pack(sample_log, 2_000, 40)
+
+fn sample() -> List<u8> { sample_bytes }
 
 test "any changed byte, and any cut, is refused" {
   bytes = sample()

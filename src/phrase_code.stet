@@ -15,7 +15,7 @@ pub type PhraseCode {
   has_beat: Chance = Chance.percent(50),
   free_size: NumberCode = NumberCode.new(4),
   pub readonly rhythm: RhythmCode = RhythmCode.new(),
-  timing: TimingCode,
+  pub readonly timing: TimingCode,
   touch: TouchCode = TouchCode.new(),
 }
 

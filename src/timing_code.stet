@@ -41,6 +41,9 @@ pub fn TimingCode.new(step: Int) -> TimingCode {
   TimingCode { gap_noise: u64(4_000 / step).bit_width(), spread: 1024 * 10_000 / step }
 }
 
+// In 1024ths of a step.
+pub fn TimingCode.usual_departure(self) -> Int { @spread }
+
 pub fn TimingCode.put(edit self, edit encoder: Encoder, offset: Offset, role: Role) {
   encoder.put(edit @is_tied[Int(role)], offset is :tied)
   :steps(steps) = offset else return

@@ -1,5 +1,6 @@
-// Writes strikes down against a guess at their beat. For each beat it takes the subdivision that
-// looks cheapest. Its prices are rough estimates in bits, which only guide the search.
+// Writes strikes down against a guess at their beat. It's a beam search for each beat's
+// subdivision, since one wrong choice can pull the beat off for good. Its prices are rough
+// estimates in bits, which only guide the search.
 import ./beat { Division, Drift, Spot, division_count, max_slots, whole_beat }
 import ./habits { Habits }
 import ./pulse { Pulse }
@@ -13,6 +14,10 @@ type Row = [F32; lanes]
 const targets = max_slots + 1
 const next_beat_bit: u32 = 1 << max_slots
 
+// How many readings are kept, and how many bits behind the best they may be.
+const beam_width = 4
+const beam_margin = F32(5)
+
 // A slot's position in a division that has no such slot.
 const nowhere = F32(1000)
 
@@ -22,8 +27,8 @@ table full_price(division: Division) -> (F32, F32) {
   :eighths    => (2.0, 2.0)
   :swung      => (2.2, 2.0)
   :triplets   => (2.5, 2.5)
-  :sixteenths => (2.8, 1.5)
-  :sextuplets => (4.5, 1.8)
+  :sixteenths => (2.8, 2.0)
+  :sextuplets => (6.0, 2.5)
 }
 
 const figure_prices: List<F32> = List.filled_by(division_count << max_slots, figure_price)
@@ -32,7 +37,7 @@ fn figure_price(figure: Int) -> F32 {
   division = Division.all[figure >> max_slots]
   struck = u64(figure % (1 << max_slots))
   (full, per_gap) = full_price(division)
-  full + per_gap * F32(division.slots - struck.count_ones()) + F32(1 - struck % 2)
+  full + per_gap * F32(division.slots - struck.count_ones()) + 2.5 * F32(1 - struck % 2)
 }
 
 // The first strike is `lead_in` microseconds into a beat of this length.
@@ -55,63 +60,166 @@ pub fn Transcriber.new(habits: Habits, spread: Int) -> Transcriber {
   Transcriber { positions, spread: F32(spread) }
 }
 
-// Fills `spots`, and returns their price. It gives up, with `spots` incomplete, once that's over
-// the budget.
+// One way to have written down the beats so far.
+type Reading {
+  pulse: Pulse,
+  price: F32 = 0,
+  done: Size = 0,  // how many strikes it has placed
+  // a bit for each figure, which is then cheaper
+  used: [u64; division_count] = [0; division_count],
+  last_choice: Int = -1,
+}
+
+// A beat's division, and the position of the choice for the beat before.
+type Choice { division: Division, before: Int }
+
+pub type Transcription {
+  pub price: F32,
+  first_pulse: Pulse,
+  choices: List<Choice>,
+  last_choice: Int,
+}
+
+// Returns the cheapest reading that it finds, or none if that would be over the budget.
 pub simd fn Transcriber.transcribe(
   self,
   strikes: [Strike],
   guess: Guess,
   drift: Drift,
   budget: F32,
-  edit spots: List<Spot>,
-) -> F32 {
-  spots.clear()
-  var pulse = Pulse.new(strikes[0].time - guess.lead_in, 0, guess.period, drift)
-  var total = F32(0), beat = 0, used = [u64(0); division_count]
-  while spots.size < strikes.size and total <= budget {
-    start = pulse.start
-    per_microsecond = 1.0 / F32(pulse.period)
-    first = spots.size
-    var end = first
-    while end < strikes.size and strikes[end].time < start + pulse.period * 11 / 12 { end += 1 }
-
-    (misses, struck) = @try_divisions(strikes[first..end], start, pulse.period)
-    var best = 0, best_price = F32.infinity()
-    for lane in 0..division_count {
-      pattern = Int(struck[lane] % next_beat_bit)
-      is_used = ((used[lane] >> pattern) & 1) == 1
-      price = misses[lane]
-        + figure_prices[(lane << max_slots) + pattern] * if is_used { 0.5 } else { 1.0 }
-      if price < best_price { (best, best_price) = (lane, price) }
-    }
-
-    total += best_price
-    used[best] |= u64(1) << Int(struck[best] % next_beat_bit)
-
-    division = Division.all[best]
-    var slot = 0, last_slot = -1
-    for strike in strikes[first..end] {
-      phase = F32(strike.time - start) * per_microsecond
-      while slot + 1 < division.slots
-          and 2.0 * phase > @positions[slot][best] + @positions[slot + 1][best] {
-        slot += 1
+) -> Transcription? {
+  first_pulse = Pulse.new(strikes[0].time - guess.lead_in, 0, guess.period, drift)
+  var beam: List<Reading> = [Reading { pulse: first_pulse }]
+  var next = List<Reading>(), choices = List<Choice>()
+  choices.reserve(strikes.size)
+  while beam[0].done < strikes.size {
+    next.clear()
+    var limit = budget
+    for reading in beam {
+      if reading.done == strikes.size {
+        @admit(edit next, reading)
+        continue
       }
 
-      if slot + 1 == division.slots and 2.0 * phase > @positions[slot][best] + 1.0 { break }
-      spots.push(Spot { beat: u16(beat), division, slot: u8(slot) })
-      if slot != last_slot and spots.size > 1 {
-        position = (@positions[slot][best] * F32(whole_beat)).to_int_clamped(0, whole_beat)
-        _ = pulse.hear(strike.time - pulse.time_of(position))
+      due = in_this_beat(strikes[reading.done..], reading.pulse)
+      (prices, figures) = @price_divisions(due, reading)
+      for lane in 0..division_count { limit = min(limit, prices[lane] + beam_margin) }
+      for lane in 0..division_count {
+        if prices[lane] > limit { continue }
+        division = Division.all[lane]
+        var child = Reading { ..reading, price: prices[lane], last_choice: choices.size }
+        child.used[lane] |= u64(1) << figures[lane]
+        child.done += @play_beat(due, division, edit child.pulse, _ => {})
+        choices.push(Choice { division, before: reading.last_choice })
+        @admit(edit next, child)
       }
-
-      last_slot = slot
     }
 
-    pulse.advance(1)
+    while next.last() is some(worst) and worst.price > limit { _ = next.pop() }
+    if next.is_empty() { return none }
+    swap(edit beam, edit next)
+  }
+
+  Transcription { price: beam[0].price, first_pulse, choices, last_choice: beam[0].last_choice }
+}
+
+// Keeps the beam in order of price. Of two readings that will hear the future alike, it keeps one.
+inline fn Transcriber.admit(self, edit beam: List<Reading>, reading: Reading) {
+  twin = beam.find_where(other => {
+    other.done == reading.done
+      and F32((other.pulse.start - reading.pulse.start).abs()) < @spread / 2.0
+  })
+
+  if twin is some(at) {
+    if beam[at].price <= reading.price { return }
+    _ = beam.remove(at)
+  }
+
+  beam.insert(beam.count(other => other.price <= reading.price), reading)
+  beam.truncate(beam_width)
+}
+
+// Replays a transcription of these strikes, to find each one's spot.
+pub fn Transcriber.spots(self, strikes: [Strike], transcription: Transcription) -> List<Spot> {
+  var divisions = List<Division>(), at = transcription.last_choice
+  while at >= 0 {
+    divisions.push(transcription.choices[at].division)
+    at = transcription.choices[at].before
+  }
+
+  var spots = List<Spot>(), pulse = transcription.first_pulse, beat = u16(0)
+  spots.reserve(strikes.size)
+  for division in reverse divisions {
+    due = in_this_beat(strikes[spots.size..], pulse)
+    _ = @play_beat(due, division, edit pulse, slot => spots.push(Spot {
+      beat,
+      division,
+      slot: u8(slot),
+    }))
+
     if not spots.is_empty() { beat += 1 }
   }
 
-  total
+  spots
+}
+
+// The first of these strikes, as far as halfway from the last sextuplet to the next beat.
+inline fn in_this_beat(strikes: [Strike], pulse: Pulse) -> [Strike] {
+  end = pulse.start + pulse.period * 11 / 12
+  strikes[..strikes.find_where(strike => strike.time >= end) else strikes.size]
+}
+
+// Puts each strike on its nearest slot, and moves the pulse through the beat. Returns how many
+// were placed, since the last may be nearer to the next beat.
+inline fn Transcriber.play_beat(
+  self,
+  strikes: [Strike],
+  division: Division,
+  edit pulse: Pulse,
+  place: fn(Int),
+) -> Size {
+  lane = Int(division)
+  start = pulse.start
+  per_microsecond = 1.0 / F32(pulse.period)
+  var slot = 0, last_slot = -1, count = 0
+  for strike in strikes {
+    twice_phase = 2.0 * F32(strike.time - start) * per_microsecond
+    while slot + 1 < division.slots
+        and twice_phase > @positions[slot][lane] + @positions[slot + 1][lane] {
+      slot += 1
+    }
+
+    if twice_phase > @positions[slot][lane] + 1.0 { break }
+    if slot != last_slot {
+      position = (@positions[slot][lane] * F32(whole_beat)).to_int_clamped(0, whole_beat)
+      _ = pulse.hear(strike.time - pulse.time_of(position))
+    }
+
+    place(slot)
+    last_slot = slot
+    count += 1
+  }
+
+  pulse.advance(1)
+  count
+}
+
+// Returns what the reading would cost after one more beat in each division, and that beat's figure.
+inline fn Transcriber.price_divisions(
+  self,
+  strikes: [Strike],
+  reading: Reading,
+) -> (Row, [Int; lanes]) {
+  (misses, struck) = @try_divisions(strikes, reading.pulse.start, reading.pulse.period)
+  var prices = [F32(0); lanes], figures = [0; lanes]
+  for lane in 0..division_count {
+    figures[lane] = Int(struck[lane] % next_beat_bit)
+    is_used = ((reading.used[lane] >> figures[lane]) & 1) == 1
+    figure = figure_prices[(lane << max_slots) + figures[lane]]
+    prices[lane] = reading.price + misses[lane] + figure * if is_used { 0.4 } else { 1.0 }
+  }
+
+  (prices, figures)
 }
 
 // Puts one beat's strikes on their nearest slots. Returns what their departures would cost in each

@@ -2,9 +2,10 @@
 fn transcribed(times: [Int], lead_in: Int = 0) -> List<Text> {
   strikes = times.map(ms => Strike { time: 1000 * ms, foot: :left, strength: 1 })
   guess = Guess { period: 600_000, lead_in: 1000 * lead_in }
-  var spots = List<Spot>()
-  _ = Transcriber.new(Habits.new(), 10_000)
-    .transcribe(strikes, guess, :drifting, F32.infinity(), edit spots)
+  transcriber = Transcriber.new(Habits.new(), 10_000)
+  found = transcriber.transcribe(strikes, guess, :drifting, F32.infinity())
+    else panic("there's no budget")
+  spots = transcriber.spots(strikes, found)
   spots.map(spot => "{spot.beat} {spot.division.name} {spot.slot}")
 }
 
@@ -21,4 +22,9 @@ test "a phrase can open off the beat, and a flam shares a spot" {
 
 test "a strike that's well ahead of the beat still belongs to it" {
   expect transcribed([0, 600, 1200, 1760, 2400])[3] == "3 whole 0"
+}
+
+test "sextuplets aren't mistaken for flams" {
+  expect transcribed([0, 98, 204, 301, 397, 502, 600])[..6]
+    .all(spot => spot.starts_with("0 sextuplets"))
 }
