@@ -1,5 +1,6 @@
 // A chapter is a run of phrases that's coded on its own, with nothing learned beforehand.
 import ./beat { Beat }
+import ./habits { Habits }
 import ./performer { Performer }
 import ./phrase
 import ./phrase_code { PhraseCode }
@@ -69,12 +70,27 @@ pub fn encode(strikes: [Strike], precision: Precision) -> List<u8> {
   bytes
 }
 
-pub fn Chapter.decode(self, precision: Precision) -> List<Strike> {
+// A restored phrase, with the length of its last beat and what had been learned by its end.
+pub data Performance { strikes: [Strike], beat: Beat?, closing_period: Int?, habits: read Habits }
+
+pub fn Chapter.each_phrase(self, precision: Precision, visit: fn(Performance)) {
   var performer = Performer.new(precision)
   var code = PhraseCode.new(performer.timeline.step()), decoder = Decoder.new(@bytes)
-  var strikes = List<Strike>()
-  while strikes.size < @strike_count { performer.perform(code.get(edit decoder), edit strikes) }
-  if strikes.size > @strike_count { fail Damaged {} }
+  var strikes = List<Strike>(), left = @strike_count
+  while left > 0 {
+    next = code.get(edit decoder)
+    if next.notes.size > left { fail Damaged {} }
+    left -= next.notes.size
+    strikes.clear()
+    closing_period = performer.perform(next, edit strikes)
+    visit(Performance { strikes, beat: next.beat, closing_period, habits: performer.habits })
+  }
+
   decoder.finish()
+}
+
+pub fn Chapter.decode(self, precision: Precision) -> List<Strike> {
+  var strikes = List<Strike>()
+  @each_phrase(precision, performance => strikes.extend(performance.strikes))
   strikes
 }

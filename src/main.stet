@@ -3,24 +3,36 @@ import cli
 import io
 import parallel
 import system
+import time
+import zone
+import ./chapter { Chapter }
+import ./grid
 import ./notebook
 import ./strikes { Log }
+import ./timeline { Precision }
 
 // Keeps a tap dancer's practice history in a tiny notebook.
 data Options { command: Command }
 
 type Command =
   | pack(log: cli.FileOrDash, notebook: cli.File, Pack)  // store a log of time,foot,strength lines
-  | restore(notebook: cli.FileOrDash)                    // print the log that a notebook holds
+  | restore(notebook: cli.FileOrDash)  // print the log that a notebook holds
+  | grid(notebook: cli.FileOrDash, Grid)  // print a notebook's phrases as rhythm grids
 
 data Pack {
   tolerance: Tolerance = 5ms,  // how far a restored strike may be from its logged time
+}
+
+data Grid {
+  from: time.Date?,  // leave out the days before this one
+  to: time.Date?,    // leave out the days after this one
 }
 
 type Tolerance = Duration where 0s <= it <= 1s, "must be from 0s to 1s"
 
 Options is cli.Cli { command as "COMMAND" }
 Pack is cli.Cli { tolerance as "-t --tolerance" }
+Grid is cli.Cli { from as "--from DATE", to as "--to DATE" }
 
 // The input was read, but it's wrong.
 type BadInput { message: Text }
@@ -67,10 +79,34 @@ fn restore(from: Path?) {
   })
 }
 
+fn draw(part: Chapter, precision: Precision, days: grid.Days) -> List<u8> {
+  var out = List<u8>()
+  part.each_phrase(precision, performance => grid.add_phrase(edit out, performance, days))
+  out
+}
+
+fn print_grids(from: Path?, options: Grid) {
+  local = zone.local(system.time_zone()) catch e { fail BadInput { message: "{e}" } }
+  days = grid.Days { zone: local, from: options.from, to: options.to }
+  bytes = io.reader_or_stdin(from).read_all()
+  book = notebook.open(bytes) catch e { fail BadInput { message: "{e}" } }
+  io.with_stdout(add => {
+    add(grid.legend)
+    for batch in book.chapters.chunks(8) {
+      pages = parallel.map(batch, part => draw(part, book.precision, days)) catch e {
+        fail BadInput { message: "{e}" }
+      }
+
+      for page in pages { add(page) }
+    }
+  })
+}
+
 fn run(command: Command) {
   match command {
     :pack(from, to, options) => pack(from.path(), to.path(), options.tolerance)
     :restore(from) => restore(from.path())
+    :grid(from, options) => print_grids(from.path(), options)
   }
 }
 

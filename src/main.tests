@@ -52,6 +52,23 @@ test "bad input is refused, and nothing is saved" with scenarios {
   })
 }
 
+// Returns the day on which each of the printed phrases starts.
+fn days_printed(command: Str) -> List<Text> {
+  result = run_command(command)
+  expect result.exit_code == 0
+  result.stdout.lines().filter(line => line.starts_with("19")).map(line => "{line[..10]}")
+}
+
+test "grids can be limited to some days, in the local time zone" with scenarios {
+  with_tool(() => {
+    expect run_command("pack - book", input: "80000,L,1\n90000,R,1\n180000,L,1\n").exit_code == 0
+    expect days_printed("grid book") == ["1970-01-01", "1970-01-02", "1970-01-03"]
+    expect days_printed("grid book --from 1970-01-02 --to 1970-01-02") == ["1970-01-02"]
+    expect days_printed("TZ=JST-9 grid book --to 1970-01-02") == ["1970-01-02", "1970-01-02"]
+    expect run_command("grid log") == failure(1, "this isn't a tap notebook")
+  })
+}
+
 test "packing never replaces a file" with scenarios {
   with_tool(() => {
     expect run_command("pack log log").exit_code == 2 and read_file("log") == short_log

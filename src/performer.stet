@@ -35,7 +35,8 @@ pub fn Performer.describe(edit self, strikes: [Strike], beat: Beat?) -> Phrase {
   Phrase { notes, beat }
 }
 
-pub fn Performer.perform(edit self, phrase: Phrase, edit strikes: List<Strike>) {
+// Adds the phrase's strikes to the list. If it has a beat, this returns the last beat's length.
+pub fn Performer.perform(edit self, phrase: Phrase, edit strikes: List<Strike>) -> Int? {
   var pulse: Pulse? = none
   for at, note in phrase.notes {
     predicted = @predict(phrase.beat, at, note.foot, edit pulse)
@@ -43,6 +44,8 @@ pub fn Performer.perform(edit self, phrase: Phrase, edit strikes: List<Strike>) 
     @follow(phrase.beat, at, note.foot, time, predicted, edit pulse)
     strikes.push(Strike { time, foot: note.foot, strength: strength.from_level(note.level) })
   }
+
+  pulse?.period
 }
 
 // Moves the pulse on to this strike's beat, and says when the strike is due. There's no pulse

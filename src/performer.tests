@@ -38,6 +38,6 @@ test "a dancer's swing and lagging foot are learned" {
 test "a phrase is performed as it was danced, even on the wrong beat" {
   strikes = eighths(0, each(10, 50, 90), 8_000)
   var writer = Performer.new(exact), reader = Performer.new(exact), back = List<Strike>()
-  reader.perform(writer.describe(strikes, beat_of(each(Division.all[1..]))), edit back)
+  _ = reader.perform(writer.describe(strikes, beat_of(each(Division.all[1..]))), edit back)
   expect back == strikes
 }

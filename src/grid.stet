@@ -1,0 +1,131 @@
+// Prints phrases as rhythm grids, with a row for each foot.
+import time
+import zone { Zone }
+import ./beat { Beat, Division, Spot, figures_of, period_of, whole_beat }
+import ./chapter { Performance }
+import ./strength
+import ./strikes { Foot, Strike, second }
+
+pub const legend = "X loud, x medium, o soft, a digit for several strikes, . an empty slot\n"
+
+const beat_width = 12
+
+// In free timing, a cell is half a second.
+const free_width = 10
+const free_column = 50_000
+const free_cells_per_row = 5
+
+// Which phrases to print, by the day on which they start.
+pub data Days { zone: Zone, from: time.Date? = none, to: time.Date? = none }
+
+pub fn add_phrase(edit out: List<u8>, performance: Performance, days: Days) {
+  strikes = performance.strikes
+  start = days.zone.to_local(Moment.from_ms(strikes[0].time / 1000))
+  if days.from is some(from) and start.date.is_before(from) { return }
+  if days.to is some(to) and start.date.is_after(to) { return }
+
+  clock = time.TimeOfDay { ..start.time, ms: 0 }
+  out.extend("\n{start.date} {clock}  {strikes.size.with_noun("strike", "strikes")}, ")
+  if performance.beat is some(beat) {
+    out.extend("{feel(performance, beat)}\n")
+    beat_sheet(strikes, beat).add_rows(edit out, beats_per_row(beat))
+  } else {
+    out.extend("free timing, half a second to a cell\n")
+    free_sheet(strikes).add_rows(edit out, free_cells_per_row)
+  }
+}
+
+fn feel(performance: Performance, beat: Beat) -> Text {
+  opening = per_minute(period_of(beat.tempo))
+  closing = per_minute(performance.closing_period else panic("a beat has a period"))
+
+  // The beat wobbles a little even for a steady dancer.
+  var text = if 25 * (closing - opening).abs() > opening {
+    "{opening} to {closing} bpm"
+  } else {
+    "{opening} bpm"
+  }
+
+  if beat.spots.any(spot => spot.division == :swung) {
+    text.add(
+      ", swing {(100 * performance.habits.position(:swung, 1) + whole_beat / 2) / whole_beat}%"
+    )
+  }
+
+  text
+}
+
+fn per_minute(period: Int) -> Int { (60 * second + period / 2) / period }
+
+fn beats_per_row(beat: Beat) -> Size {
+  match beat.cycle {
+    3 | 6 => 3
+    5 => 5
+    else => 4
+  }
+}
+
+// A whole phrase on one long line for each foot, which is cut into cells.
+type Sheet { cell_width: Size, lines: [List<u8>; 2], usual_level: Int }
+
+fn Sheet.new(strikes: [Strike], cell_count: Size, cell_width: Size) -> Sheet {
+  blank = List.filled(cell_count * cell_width, u8(' '))
+  levels = strikes.map(strike => strength.to_level(strike.strength)).sorted()
+  Sheet { cell_width, lines: [blank, blank], usual_level: levels[levels.size / 2] }
+}
+
+fn beat_sheet(strikes: [Strike], beat: Beat) -> Sheet {
+  figures = figures_of(beat.spots)
+  var sheet = Sheet.new(strikes, figures.size, beat_width)
+  for at, figure in figures {
+    for slot in 0..figure.division.slots {
+      for edit line in sheet.lines { line[column_of(at, figure.division, slot)] = '.' }
+    }
+  }
+
+  for at, spot in beat.spots {
+    sheet.mark(strikes[at], column_of(spot.beat, spot.division, spot.slot))
+  }
+
+  sheet
+}
+
+fn column_of(beat: Int, division: Division, slot: Int) -> Size {
+  beat * beat_width + (division.nominal(slot) * beat_width + whole_beat / 2) / whole_beat
+}
+
+fn free_sheet(strikes: [Strike]) -> Sheet {
+  columns = strikes.map(strike => (strike.time - strikes[0].time + free_column / 2) / free_column)
+  var sheet = Sheet.new(strikes, columns[columns.size - 1] / free_width + 1, free_width)
+  for at, strike in strikes { sheet.mark(strike, columns[at]) }
+  sheet
+}
+
+// Three levels are about a third louder or a quarter softer.
+fn Sheet.mark(edit self, strike: Strike, column: Size) {
+  accent = strength.to_level(strike.strength) - @usual_level
+  edit mark = @lines[Int(strike.foot)][column]
+  mark = match mark {
+    ' ' | '.' => if accent >= 3 { 'X' } else if accent <= -3 { 'o' } else { 'x' }
+    '2'..='8' => mark + 1
+    '9' | '+' => '+'
+    else => '2'
+  }
+}
+
+fn Sheet.add_rows(self, edit out: List<u8>, cells_per_row: Size) {
+  row_width = cells_per_row * @cell_width
+  for start in 0..@lines[0].size by row_width {
+    if start > 0 { out.push('\n') }
+    for foot in Foot.all {
+      line = @lines[Int(foot)]
+      out.extend([foot.letter, ' ', '|'])
+      for cell in start..min(start + row_width, line.size) by @cell_width {
+        out.extend(line[cell..cell + @cell_width])
+        out.push('|')
+      }
+
+      out.push('\n')
+    }
+  }
+}
