@@ -12,6 +12,7 @@ import leb128
 import parallel
 import ./chapter { Chapter }
 import ./fidelity
+import ./phrase
 import ./range_coder { Damaged }
 import ./strikes { Log, Places, Strike, tick_of, time_limit }
 import ./timeline { Precision, Tolerance }
@@ -82,17 +83,18 @@ fn encode(strikes: [Strike], precision: Precision, chapter_size: Size) -> List<u
   out
 }
 
-// Returns where each chapter starts and ends. One ends only at a gap that rounding can't close.
+// Returns where each chapter starts and ends. One ends only between phrases, and at a gap that
+// rounding can't close.
 fn split(strikes: [Strike], tolerance: Tolerance, chapter_size: Size) -> List<(Size, Size)> {
-  var parts = List<(Size, Size)>(), start = 0
-  while start < strikes.size {
-    var end = min(start + chapter_size, strikes.size)
-    while end < strikes.size and strikes[end].time - strikes[end - 1].time <= 2 * tolerance {
-      end += 1
+  var parts = List<(Size, Size)>(), start = 0, end = 0
+  while end < strikes.size {
+    end += phrase.first_size(strikes[end..])
+    if end == strikes.size
+        or (end - start >= chapter_size
+          and strikes[end].time - strikes[end - 1].time > 2 * tolerance) {
+      parts.push((start, end))
+      start = end
     }
-
-    parts.push((start, end))
-    start = end
   }
 
   parts
