@@ -22,6 +22,7 @@ fn Habit.learn(edit self, lateness: Int, limit: Int) {
 pub type Habits {
   slots: [[Habit; max_slots]; division_count] = [[Habit {}; max_slots]; division_count],
   left_lean: Habit = Habit {},  // in microseconds. The right foot leans as far the other way.
+  beat_lateness: Int = 0,       // how late the last few strikes on the beat were, in microseconds
 }
 
 pub fn Habits.new() -> Habits { Habits {} }
@@ -39,10 +40,13 @@ fn side(foot: Foot) -> Int {
 }
 
 // `lateness` is what remained after the habits were allowed for. The first slot is the beat itself,
-// so it never moves.
+// so it never moves. If that's late too, the pulse is behind a change of tempo, which is no habit.
 pub fn Habits.learn(edit self, spot: Spot, foot: Foot, lateness: Int, period: Int) {
   @left_lean.learn(side(foot) * lateness / 4, max_lean)
-  if spot.slot > 0 {
-    @slots[Int(spot.division)][spot.slot].learn(lateness * whole_beat / period, max_shift)
+  if spot.slot == 0 {
+    @beat_lateness += (lateness - @beat_lateness) / 8
+  } else {
+    own_lateness = (lateness - @beat_lateness) * whole_beat / period
+    @slots[Int(spot.division)][spot.slot].learn(own_lateness, max_shift)
   }
 }

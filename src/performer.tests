@@ -1,4 +1,5 @@
 import ./beat { Division, Spot, nearest_tempo, whole_beat }
+import ./practice { time_step, time_step_spots }
 
 const exact = Precision { places: 6, tolerance: 0 }
 const tempo = nearest_tempo(500_000)
@@ -40,4 +41,20 @@ test "a phrase is performed as it was danced, even on the wrong beat" {
   var writer = Performer.new(exact), reader = Performer.new(exact), back = List<Strike>()
   _ = reader.perform(writer.describe(strikes, beat_of(each(Division.all[1..]))), edit back)
   expect back == strikes
+}
+
+test "speeding up isn't mistaken for a habit" {
+  var performer = Performer.new(exact)
+  for minute in 1..20 {
+    strikes = time_step(60_000 * minute, 12, 500.0, 1.0, 0.0)
+    _ = performer.describe(strikes, Beat {
+      tempo,
+      drift: :drifting,
+      cycle: 4,
+      spots: time_step_spots(12),
+    })
+  }
+
+  // Under a point is left, since the pulse has partly caught up by the time of the swung eighth.
+  expect (1000 * performer.habits.position(:swung, 1) / whole_beat - 620).abs() < 10
 }
