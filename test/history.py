@@ -1,0 +1,60 @@
+#!/usr/bin/env python3
+"""Runs a long practice history through the built program, $PROGRAM, and checks the promises on the
+text that comes back. The argument is the number of days, which is a year by default."""
+import os
+import subprocess
+import sys
+import time
+
+sys.dont_write_bytecode = True
+import dancer
+
+DAYS = int(sys.argv[1]) if len(sys.argv) > 1 else 365
+TOLERANCE_MS = 5
+
+
+def run(*arguments, output):
+    start = time.monotonic()
+    with open(output, "w") as out:
+        subprocess.run([os.environ["PROGRAM"], *arguments], stdout=out, check=True)
+    print(f"{arguments[0]} took {time.monotonic() - start:.1f} s")
+
+
+def parse(line):
+    seconds, foot, strength = line.split(",")
+    whole, decimals = seconds.split(".")
+    assert len(decimals) == 3, line
+    return int(whole + decimals), foot, int(strength)
+
+
+with open("log.csv", "w") as log:
+    log.writelines(dancer.line(*strike) for strike in dancer.practice(DAYS, 3000))
+run("pack", "log.csv", "book.tap", "--tolerance", f"{TOLERANCE_MS}ms", output="packed.txt")
+run("restore", "book.tap", output="back.csv")
+run("grid", "book.tap", output="grids.txt")
+
+count, last_logged, last_restored = 0, -1, -1
+with open("log.csv") as log, open("back.csv") as back:
+    assert next(back) == "time,foot,strength\n"
+    for line in log:
+        logged, foot, strength = parse(line)
+        restored, restored_foot, restored_strength = parse(next(back))
+        assert restored_foot == foot and abs(restored - logged) <= TOLERANCE_MS, line
+        assert 16 * abs(restored_strength - strength) <= strength, line
+        assert restored > last_restored if logged > last_logged else restored == last_restored, line
+        count, last_logged, last_restored = count + 1, logged, restored
+    assert back.read() == ""
+
+with open("grids.txt") as grids:
+    headings = [line for line in grids if line[0].isdigit()]
+sizes = [int(heading.split()[2]) for heading in headings]
+on_a_beat = sum(size for size, heading in zip(sizes, headings) if "bpm" in heading)
+swings = sorted(int(heading[-4:-2]) for heading in headings if "swing" in heading)
+bits = 8 * os.path.getsize("book.tap") / count
+print(f"{count} strikes, {bits:.2f} bits each, {on_a_beat / count:.0%} on a beat")
+
+# The dancer has a beat for 97% of the strikes, and swings at 63%. Free timing alone takes 10.6 bits.
+assert sum(sizes) == count
+assert 0.93 < on_a_beat / count < 0.98
+assert swings[len(swings) // 2] == 63
+assert bits < 7.3
