@@ -1,5 +1,5 @@
 import ./practice { scramble, time_step }
-import ./strikes { Foot }
+import ./strikes { Foot, format }
 
 // Gaps of every scale, in ticks, with plenty of ties and near ties.
 type Gap = tiny(Tiny) | short(u8) | long(u16) | huge(u32)
@@ -105,4 +105,14 @@ test "damage that has a right checksum can't cause a panic or disorder" (changes
   for (at, byte) in changes { bytes[4 + Int(at) % (bytes.size - 4)] = byte }
   bytes.put_le32(crc.crc32(0, bytes))
   if restore(bytes) is some(log) { expect log.strikes.map(strike => strike.time).is_sorted() }
+}
+
+// Restoring depends on every constant of the pulse, the habits and the codes. This is a simulated
+// day of practice, and if it stops matching, people's notebooks have stopped reading too.
+const version1: [u8] = embed "../test/version1.tap"
+
+test "a notebook of version 1 is restored as it always was" {
+  log = unpack(version1)
+  expect log.strikes.size == 3063
+  expect crc.crc32(0, format(log.strikes, log.places)) == 0xf867869f
 }
