@@ -6,7 +6,9 @@ SPEC.md is a brief, so these were decided here. The owner may want otherwise.
   to six decimals, `L` or `R`, and a whole number from 0 to 65535.
 - **How much may a strength change?** The brief only says that soft taps are rounded more finely.
   Strengths under 16 are exact, and the others move by at most a sixteenth.
-- **What is a phrase?** A run of strikes with no pause of over 1.5 s.
+- **What is a phrase?** A run of strikes with no pause of over 1.5 s. A run of more than 192
+  strikes is cut at a wide gap.
+- **Should a notebook grow?** The brief doesn't ask for adding to one, so each log gets its own.
 
 ## Rules that must always hold
 1. Every strike comes back, on the same foot and in the same order.
@@ -17,3 +19,22 @@ SPEC.md is a brief, so these were decided here. The owner may want otherwise.
    than a quieter one.
 6. A damaged notebook is refused, and never restored as some other dance.
 7. Packing never destroys a file that I already have.
+8. A notebook that I saved still restores the same after an upgrade.
+
+## Other rules
+- A log's times have to be below 10^11 seconds. Blank lines and `time,foot,strength` lines are
+  skipped anywhere. Any other bad line, or a time that goes backward, refuses the whole log.
+- Restored times have as many decimals as the log's longest had, and the tolerance is rounded down
+  to that unit.
+- Strikes that are closer than twice the tolerance may come back just one such unit apart.
+- A phrase of under four strikes gets no search for a beat. When a beat and free timing cost just
+  the same, free timing is used.
+- A beat opens at 40 to 300 a minute, and is whole or in straight or swung eighths, triplets,
+  sixteenths or sextuplets.
+- A grid shows the description that was stored. So its beat can be half, double or otherwise not
+  the one that the dancer counted, and its rows needn't start on the bar.
+- In a grid, loud and soft are relative to the phrase's median strength, and the swing is what had
+  been learned of the dancer by the end of that phrase. Learning starts again about every 262,000
+  strikes.
+- `--from` and `--to` include their days, and go by when a phrase starts, in the local time zone.
+- Packing to a file that already holds the very same notebook succeeds.
