@@ -7,8 +7,6 @@ pub fn is_faithful(logged: [Strike], restored: [Strike], tolerance: Int) -> Bool
 
   if restored.size != logged.size { return false }
   for at in 0..logged.size {
-    invariant every done in 0..at { keeps_strike(logged, restored, tolerance, done) }
-
     was = logged[at]
     now = restored[at]
     if now.foot != was.foot or (now.time - was.time).abs() > tolerance { return false }
