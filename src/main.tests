@@ -1,4 +1,5 @@
 // These tests run the real main on a simulated machine.
+import crc
 import server/scenarios {
   CommandResult, check_all_or_nothing, check_concurrent, read_file, read_file_bytes, run_command,
   write_file,
@@ -87,4 +88,49 @@ test "whatever fails, there's a whole notebook or none" with scenarios {
 test "two commands at once act as if one ran after the other" with scenarios {
   second = each("pack other book", "pack log book", "restore book")
   with_tool(() => check_concurrent("pack log book", second))
+}
+
+// These were packed by the first release, and stand for the notebooks that people already have.
+// Restoring depends on every constant of the pulse, the habits and the codes, so if a log here
+// stops matching, mend the code and not the table. test/saved/logs.py says what's in them.
+const saved_notebooks = embed "../test/saved/"
+
+table Saved    | strike_count: Int | log_crc: u32 | grid_crc: u32 {
+  practice_day | 3_063             | 0xec6873ad   | 0xa1d57710
+  seconds      | 765               | 0x0511675d   | 0x676adb88
+  tenths       | 1_119             | 0x93b23613   | 0x283ddf2d
+  hundredths   | 1_702             | 0xc2f1e412   | 0x36806b60
+  millis       | 3_068             | 0x1a46ca90   | 0x6bc48532
+  four_places  | 1_530             | 0xcd871b87   | 0x1bcf13e9
+  five_places  | 1_628             | 0xb8d46b52   | 0x2c20b9e8
+  micros       | 3_043             | 0x6a99b1dc   | 0xe7274cde
+  two_chapters | 263_203           | 0xbe1744dc   | 0x852e8019
+}
+
+fn printed_from_saved(command: Str, name: Str) -> Text {
+  file = saved_notebooks.first_where(file => file.0 == "{name}.tap") else panic("it's embedded")
+  result = run_command("{command} -", input: file.1)
+  expect result.exit_code == 0 and result.stderr == ""
+  result.stdout
+}
+
+test "saved notebooks restore and draw as they always did" with scenarios {
+  saved = each(Saved.all)
+  with_tool(() => {
+    log = printed_from_saved("restore", saved.name)
+    expect log.count("\n") == 1 + saved.strike_count
+    expect crc.crc32(0, log) == saved.log_crc
+    expect crc.crc32(0, printed_from_saved("grid", saved.name)) == saved.grid_crc
+  })
+}
+
+const example_log: [u8] = embed "../test/saved/example.csv"
+const example_grids: [u8] = embed "../test/saved/example.grids"
+
+// This one is small enough to keep in full, so that a failure shows what changed.
+test "the README's notebook restores and draws as it always did" with scenarios {
+  with_tool(() => {
+    expect printed_from_saved("restore", "example") == example_log.utf8_lossy()
+    expect printed_from_saved("grid", "example") == example_grids.utf8_lossy()
+  })
 }

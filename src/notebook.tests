@@ -109,7 +109,7 @@ test "damage that has a right checksum can't cause a panic or disorder" (changes
 
 // Restoring depends on every constant of the pulse, the habits and the codes. This is a simulated
 // day of practice, and if it stops matching, people's notebooks have stopped reading too.
-const version1: [u8] = embed "../test/version1.tap"
+const version1: [u8] = embed "../test/saved/practice_day.tap"
 
 test "a notebook of version 1 is restored as it always was" {
   log = unpack(version1)
