@@ -17,12 +17,74 @@ pub fn is_faithful(logged: [Strike], restored: [Strike], tolerance: Int) -> Bool
     }
   }
 
+  is_loudness_in_order(logged, restored)
+}
+
+// Compares each strike with one other of its strength, and then goes through the strengths in
+// order.
+fn is_loudness_in_order(logged: [Strike], restored: [Strike]) -> Bool {
+  require restored.size == logged.size
+  claim result == keeps_loudness_order(logged, restored)
+
+  var samples = List<Size?>.filled(1 << 16, none)
+  for at, strike in logged {
+    invariant every strength, sample in samples {
+      if sample is some(other) { other < at and logged[other].strength == strength }
+    }
+
+    invariant every done in 0..at {
+      samples[logged[done].strength] is some(other)
+        and restored[other].strength == restored[done].strength
+    }
+
+    if samples[strike.strength] is some(other)
+        and restored[other].strength != restored[at].strength {
+      return false
+    }
+
+    samples[strike.strength] = at
+  }
+
+  var softer: Size? = none
+  for strength, sample in samples {
+    invariant if softer is some(other) { other < logged.size and logged[other].strength < strength }
+    invariant every done in 0..logged.size {
+      if logged[done].strength < strength {
+        softer is some(other) and restored[done].strength <= restored[other].strength
+      }
+    }
+
+    invariant every soft in 0..logged.size {
+      every loud in 0..logged.size {
+        if logged[soft].strength <= logged[loud].strength < strength {
+          restored[soft].strength <= restored[loud].strength
+        }
+      }
+    }
+
+    at = sample else continue
+    if softer is some(other) and restored[at].strength < restored[other].strength { return false }
+    softer = at
+  }
+
   true
 }
 
 pub spec fn keeps_promises(logged: [Strike], restored: [Strike], tolerance: Int) -> Bool {
   restored.size == logged.size
     and every at in 0..logged.size { keeps_strike(logged, restored, tolerance, at) }
+    and keeps_loudness_order(logged, restored)
+}
+
+// Of any two strikes, however far apart, the louder doesn't come back softer.
+spec fn keeps_loudness_order(logged: [Strike], restored: [Strike]) -> Bool {
+  restored.size == logged.size and every soft in 0..logged.size {
+    every loud in 0..logged.size {
+      if logged[soft].strength <= logged[loud].strength {
+        restored[soft].strength <= restored[loud].strength
+      }
+    }
+  }
 }
 
 spec fn keeps_strike(logged: [Strike], restored: [Strike], tolerance: Int, at: Int) -> Bool {

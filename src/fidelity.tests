@@ -18,3 +18,14 @@ test "a lost strike, a wrong foot or a wrong strength is caught" {
   expect not is_faithful(logged, [Strike { ..logged[0], strength: 171 }, logged[1]], 5)
   expect not is_faithful(logged, [logged[0], Strike { ..logged[1], foot: :left }], 5)
 }
+
+fn taps(strengths: [u16]) -> List<Strike> {
+  strengths.map(strength => Strike { time: 0, foot: :left, strength })
+}
+
+test "strengths that are each within a sixteenth still have to stay in order" {
+  logged = taps([160, 9, 164, 160])
+  expect is_faithful(logged, taps([162, 9, each(162, 170), 162]), 0)
+  expect not is_faithful(logged, taps([165, 9, 164, 165]), 0)
+  expect not is_faithful(logged, taps([160, 9, 164, 161]), 0)
+}
