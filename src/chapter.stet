@@ -6,7 +6,7 @@ import ./phrase
 import ./phrase_code { PhraseCode }
 import ./range_coder { Damaged, Decoder, Encoder }
 import ./search { Dancer }
-import ./strikes { Strike }
+import ./strikes { Strike, are_whole_ticks, tick_of }
 import ./timeline { Precision }
 
 pub data Chapter { strike_count: Size, bytes: [u8] }
@@ -78,6 +78,8 @@ pub fn Chapter.each_phrase(self, precision: Precision, visit: fn(Performance)) {
   var code = PhraseCode.new(performer.timeline.step()), decoder = Decoder.new(@bytes)
   var strikes = List<Strike>(), left = @strike_count
   while left > 0 {
+    invariant performer.timeline.tick == tick_of(precision.places)
+
     next = code.get(edit decoder)
     if next.notes.size > left { fail Damaged {} }
     left -= next.notes.size
@@ -90,7 +92,14 @@ pub fn Chapter.each_phrase(self, precision: Precision, visit: fn(Performance)) {
 }
 
 pub fn Chapter.decode(self, precision: Precision) -> List<Strike> {
+  claim if succeeds { are_whole_ticks(result, precision.places) }
+
   var strikes = List<Strike>()
-  @each_phrase(precision, performance => strikes.extend(performance.strikes))
+  @each_phrase(precision, performance => {
+    invariant are_whole_ticks(strikes, precision.places)
+
+    strikes.extend(performance.strikes)
+  })
+
   strikes
 }

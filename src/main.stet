@@ -8,7 +8,7 @@ import zone
 import ./chapter { Chapter }
 import ./grid
 import ./notebook
-import ./strikes { Log }
+import ./strikes { Log, Places, Strike }
 import ./timeline { Precision }
 
 // Keeps a tap dancer's practice history in a tiny notebook.
@@ -38,8 +38,12 @@ Grid is cli.Cli { from as "--from DATE", to as "--to DATE" }
 type BadInput { message: Text }
 
 fn read_log(path: Path?) -> Log {
+  claim if succeeds { strikes.is_valid(result) }
+
   var log = Log {}, line_number = 0
   io.reader_or_stdin(path).each_line(line => {
+    invariant strikes.is_valid(log)
+
     line_number += 1
     log.add_line(line) catch e { fail BadInput { message: "line {line_number}: {e.message}" } }
   })
@@ -67,16 +71,41 @@ fn pack(from: Path?, to: Path, tolerance: Tolerance) {
   )
 }
 
+fn print_pieces(pieces: [List<u8>]) {
+  claim if succeeds { io.printed() == pieces.flat_map(piece => piece) }
+
+  io.with_stdout(add => for piece in pieces { add(piece) })
+}
+
+spec fn text_of(some_strikes: [Strike], places: Places) -> [u8] {
+  strikes.header.bytes + ['\n'] + strikes.lines_of(some_strikes, places)
+}
+
+// Goes a batch at a time, so that the whole text is never in memory.
+fn print_log(log: Log) {
+  proved require strikes.are_whole_ticks(log.strikes, log.places)
+  claim if succeeds { io.printed() == text_of(log.strikes, log.places) }
+
+  print_pieces([concat([strikes.header, "\n"])])
+  var at = 0
+  while at < log.strikes.size {
+    invariant at <= log.strikes.size and io.printed() == text_of(log.strikes[..at], log.places)
+
+    end = min(at + (1 << 18), log.strikes.size)
+    print_pieces(strikes.format_in_pieces(log.strikes[at..end], log.places))
+    proof strikes.lines_join(log.strikes, at, end, log.places)
+    at = end
+  }
+}
+
 fn restore(from: Path?) {
+  claim if succeeds {
+    any notebook.unpack(_) returned log { io.printed() == text_of(log.strikes, log.places) }
+  }
+
   bytes = io.reader_or_stdin(from).read_all()
   log = notebook.unpack(bytes) catch e { fail BadInput { message: "{e}" } }
-  io.with_stdout(add => {
-    add("{strikes.header}\n")
-    for batch in log.strikes.chunks(1 << 18) {
-      pieces = batch.chunks(1 << 14).list()
-      for lines in parallel.map(pieces, piece => strikes.format(piece, log.places)) { add(lines) }
-    }
-  })
+  print_log(log)
 }
 
 fn draw(part: Chapter, precision: Precision, days: grid.Days) -> List<u8> {

@@ -31,6 +31,18 @@ test "the usual tolerance is 5 ms, and both commands read standard input" with s
   })
 }
 
+test "times that differ only in their last decimal still print apart" with scenarios {
+  zeros = "0".repeat(each(0..6))
+  tolerance = each("0s", "5ms", "1s")
+  with_tool(() => {
+    log = "7,L,1\n7.{zeros}1,R,1\n7.{zeros}2,L,1\n"
+    expect run_command("pack - book -t {tolerance}", input: log).exit_code == 0
+    times = run_command("restore book").stdout.lines()[1..].map(line => "{line.cut(',').0}")
+    expect times.size == 3 and times[0] < times[1] < times[2]
+    expect times.all(time => time.cut('.').1?.size == zeros.size + 1)
+  })
+}
+
 test "an empty log makes an empty notebook" with scenarios {
   with_tool(() => {
     expect run_command("pack - book")

@@ -14,7 +14,7 @@ import ./chapter { Chapter }
 import ./fidelity
 import ./phrase
 import ./range_coder { Damaged }
-import ./strikes { Log, Places, Strike, tick_of, time_limit }
+import ./strikes { Log, Places, Strike, are_whole_ticks, is_valid, tick_of, time_limit }
 import ./timeline { Precision, Tolerance }
 
 const magic = "TAP"
@@ -37,12 +37,14 @@ pub data Notebook { precision: Precision, chapters: List<Chapter> }
 // People will delete their logs, so this restores what it has packed, and compares the two.
 pub fn pack(log: Log, tolerance: Tolerance, chapter_size: Size = usual_chapter_size) -> List<u8> {
   require is_well_formed(log), chapter_size >= 1
+  proved require is_valid(log)
   claim restore(result) is some(back)
+    and back.places == log.places
     and fidelity.keeps_promises(log.strikes, back.strikes, tolerance)
 
   bytes = encode(log.strikes, Precision { places: log.places, tolerance }, chapter_size)
   back = restore(bytes) else panic("a new notebook can't be read")
-  if not fidelity.is_faithful(log.strikes, back.strikes, tolerance) {
+  if back.places != log.places or not fidelity.is_faithful(log.strikes, back.strikes, tolerance) {
     panic("a new notebook doesn't match its log")
   }
 
@@ -123,6 +125,8 @@ fn read_contents(bytes: [u8]) -> Notebook {
 }
 
 pub fn unpack(bytes: [u8]) -> Log {
+  claim if succeeds { are_whole_ticks(result.strikes, result.places) }
+
   notebook = open(bytes)
   parts = parallel.map(notebook.chapters, part => part.decode(notebook.precision))
   var log = Log { places: notebook.precision.places }

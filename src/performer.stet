@@ -37,6 +37,11 @@ pub fn Performer.describe(edit self, strikes: [Strike], beat: Beat?) -> Phrase {
 
 // Adds the phrase's strikes to the list. If it has a beat, this returns the last beat's length.
 pub fn Performer.perform(edit self, phrase: Phrase, edit strikes: List<Strike>) -> Int? {
+  claim @timeline.tick == old @timeline.tick
+  claim if succeeds and every strike in old strikes { strike.time % @timeline.tick == 0 } {
+    every strike in strikes { strike.time % @timeline.tick == 0 }
+  }
+
   var pulse: Pulse? = none
   for at, note in phrase.notes {
     predicted = @predict(phrase.beat, at, note.foot, edit pulse)

@@ -1,4 +1,7 @@
 // Strikes, and the floor's log of them, which has a line such as `1772388000.125,L,412` for each.
+part proofs/strikes
+
+import parallel
 
 pub const second = 1_000_000
 pub const header = "time,foot,strength"
@@ -42,8 +45,65 @@ pub table Problem | message: LogLine {
 
 pub data Log { places: Places = 0, strikes: List<Strike> = [] }
 
+// Whether this many decimals are enough for every time.
+pub spec fn are_whole_ticks(strikes: [Strike], places: Places) -> Bool {
+  every strike in strikes { strike.time % tick_of(places) == 0 }
+}
+
+pub spec fn are_in_order(strikes: [Strike]) -> Bool {
+  every at in 1..strikes.size { strikes[at - 1].time <= strikes[at].time }
+}
+
+// What's true of any log that has been read.
+pub spec fn is_valid(log: Log) -> Bool {
+  are_whole_ticks(log.strikes, log.places)
+    and are_in_order(log.strikes)
+    and every strike in log.strikes { strike.time < time_limit }
+}
+
+// What a decimal number of seconds stands for, in microseconds, and how many decimals it has.
+spec fn time_in(field: [u8]) -> (Int, Int)? {
+  (whole, decimals) = field.cut('.')
+  seconds = try whole.parse_digits(10)
+  digits = decimals else return (seconds * 1_000_000, 0)
+  if digits.size > 6 { return none }
+  (seconds * 1_000_000 + (try digits.parse_digits(10)) * 10.power(6 - digits.size), digits.size)
+}
+
+// Whether a line stands for just this strike, and has this many decimals.
+pub spec fn says(line: [u8], strike: Strike, places: Places) -> Bool {
+  (time_field, some(rest)) = line.cut(',') else return false
+  (foot_field, some(strength_field)) = rest.cut(',') else return false
+  time_in(time_field) is some((time, decimals))
+    and time == strike.time
+    and decimals == places
+    and foot_field == (if strike.foot == :left { "L".bytes } else { "R".bytes })
+    and strength_field.parse_digits(10) == Int(strike.strength)
+}
+
 // Blank lines and headers are skipped wherever they are, so that logs can be joined end to end.
 pub fn Log.add_line(edit self, line: [u8]) {
+  claim if is_valid(old self) { is_valid(self) }
+
+  // A line is skipped, or refused, or adds the one strike that it stands for.
+  spec is_skipped = line.is_empty() or line == header.bytes
+  claim if is_skipped or fails { self == old self }
+  claim if succeeds and not is_skipped {
+    @strikes.last() is some(added) and @strikes == old @strikes + [added] and any places: Places {
+      says(line, added, places) and @places == max(old @places, places)
+    }
+  }
+
+  // A good line is never refused.
+  claim every strike: Strike {
+    every places: Places {
+      if says(line, strike, places)
+          and ((old @strikes).last()?.time else 0) <= strike.time < time_limit {
+        succeeds
+      }
+    }
+  }
+
   if line.is_empty() or line == header.bytes { return }
   (time_field, some(rest)) = line.cut(',') else fail Problem.bad_fields
   (foot_field, some(strength_field)) = rest.cut(',') else fail Problem.bad_fields
@@ -57,6 +117,12 @@ pub fn Log.add_line(edit self, line: [u8]) {
 }
 
 fn parse_time(field: [u8]) -> (Time, Places)? {
+  claim if result is some((time, places)) {
+    time_in(field) == (time, places) and time < time_limit and time % tick_of(places) == 0
+  }
+
+  claim if time_in(field) is some((time, _)) and time < time_limit { result is not none }
+
   (whole, decimals) = field.cut('.')
   seconds = try whole.parse_digits(10)
   if seconds >= time_limit / second { return none }
@@ -76,11 +142,39 @@ fn parse_foot(field: [u8]) -> Foot? {
 
 fn parse_strength(field: [u8]) -> u16? { u16.of(try field.parse_digits(10)) }
 
-// Returns a line for each strike, whose time has to be a whole number of ticks.
+spec fn time_text(time: Time, places: Places) -> [u8] {
+  whole = signed_decimal(time / second)
+  if places == 0 { return whole }
+  whole + ['.'] + signed_decimal((second + time % second) / tick_of(places))[1..]
+}
+
+spec fn line_of(strike: Strike, places: Places) -> [u8] {
+  time_text(strike.time, places) + [',', strike.foot.letter, ','] + signed_decimal(strike.strength)
+}
+
+pub spec fn lines_of(strikes: [Strike], places: Places) -> [u8] {
+  strikes.flat_map(strike => line_of(strike, places) + ['\n'])
+}
+
+// A printed line loses nothing, so two strikes that differ never print alike.
+pub proof fn line_is_exact(strike: Strike, places: Places) {
+  require strike.time % tick_of(places) == 0
+  claim says(line_of(strike, places), strike, places)
+  claim not line_of(strike, places).has('\n')
+
+  time_text_is_exact(strike.time, places)
+  number_reads_back(strike.strength, 0)
+}
+
 pub fn format(strikes: [Strike], places: Places) -> List<u8> {
+  proved require are_whole_ticks(strikes, places)
+  claim result == lines_of(strikes, places)
+
   tick = tick_of(places)
   var out = List<u8>()
-  for strike in strikes {
+  for at, strike in strikes {
+    invariant out == lines_of(strikes[..at], places)
+
     out.extend_number(strike.time / second, 10)
     if places > 0 {
       // A leading 1 keeps the decimals' leading zeros, and then makes way for the point.
@@ -95,4 +189,22 @@ pub fn format(strikes: [Strike], places: Places) -> List<u8> {
   }
 
   out
+}
+
+const piece_size = 1 << 14
+
+// Formats strikes on all cores.
+pub fn format_in_pieces(strikes: [Strike], places: Places) -> List<List<u8>> {
+  proved require are_whole_ticks(strikes, places)
+  claim result.flat_map(piece => piece) == lines_of(strikes, places)
+
+  parts = strikes.chunks(piece_size).list()
+  pieces = parallel.map(parts, part => format(part, places))
+  prove parts.flat_map(part => part) == strikes
+  prove every count in 0..parts.size + 1 {
+    pieces[..count].flat_map(piece => piece)
+      == lines_of(parts[..count].flat_map(part => part), places)
+  }
+
+  pieces
 }

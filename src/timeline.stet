@@ -17,7 +17,7 @@ pub type Offset = tied | steps(Int)
 pub type Prediction = Int where -time_limit <= it <= 3 * time_limit
 
 pub type Timeline {
-  tick: Tick,
+  pub readonly tick: Tick,
   reach: Tolerance,  // the tolerance, in whole ticks
   last: Int,         // the previous strike's restored time, in ticks
 } where -1 <= last < 2 * time_limit
@@ -41,6 +41,11 @@ pub fn Timeline.measure(self, time: Time, logged_before: Int, predicted: Predict
 
 // Restores the next strike's time. Returns none if it's out of range, which `measure` never causes.
 pub fn Timeline.place(edit self, offset: Offset, predicted: Prediction) -> Time? {
+  claim @tick == old @tick and @reach == old @reach
+  claim if result is some(time) {
+    time == @previous() and time >= old @previous() and time % @tick == 0
+  }
+
   ticks = match offset {
     :tied => @last
     :steps(steps) => {
