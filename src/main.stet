@@ -11,6 +11,21 @@ import ./notebook
 import ./strikes { Log, Places, Strike }
 import ./timeline { Precision }
 
+// No command replaces, changes or removes a file.
+claim never uses files except [files.read, io.save_new, io.sync, io.sync_parent]
+
+// All that's ever saved is a notebook of the log that was read, at the tolerance that was asked
+// for.
+claim before io.save_new(_, saved, _) {
+  any notebook.pack(log, tolerance, _) returned packed {
+    packed == saved
+      and (any read_log(_) returned was_read { was_read == log })
+      and any cli.read<Options>(_, _, _, _, _) returned options {
+        options.command is :pack(_, _, asked) and tolerance == asked.tolerance.micros()
+      }
+  }
+}
+
 // Keeps a tap dancer's practice history in a tiny notebook.
 data Options { command: Command }
 

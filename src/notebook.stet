@@ -102,7 +102,14 @@ fn split(strikes: [Strike], tolerance: Tolerance, chapter_size: Size) -> List<(S
   parts
 }
 
+spec fn has_right_checksum(bytes: [u8]) -> Bool {
+  end = bytes.size - 4
+  end >= 0 and little_endian(bytes[end..]) == crc.crc32(0, bytes[..end])
+}
+
 pub fn open(bytes: [u8]) -> Notebook {
+  claim if succeeds { has_right_checksum(bytes) }
+
   after_magic = bytes.strip_prefix(magic) else fail Foreign.not_a_notebook
   if after_magic.size < 5 { fail Damaged {} }
   if after_magic[0] != version { fail Foreign.unknown_version }
@@ -126,6 +133,7 @@ fn read_contents(bytes: [u8]) -> Notebook {
 
 pub fn unpack(bytes: [u8]) -> Log {
   claim if succeeds { are_whole_ticks(result.strikes, result.places) }
+  claim if succeeds { has_right_checksum(bytes) }
 
   notebook = open(bytes)
   parts = parallel.map(notebook.chapters, part => part.decode(notebook.precision))
