@@ -60,6 +60,8 @@ fn Writer.dancer(self) -> Dancer {
 pub fn encode(strikes: [Strike], precision: Precision) -> List<u8> {
   var writer = Writer.new(precision), bytes = List<u8>(), at = 0
   while at < strikes.size {
+    invariant bytes == writer.encoder.drained()
+
     next = strikes[at..at + phrase.first_size(strikes[at..])]
     writer = writer.after_cheapest(next, search.find_beats(next, writer.dancer()))
     writer.encoder.drain(edit bytes)

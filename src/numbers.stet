@@ -1,12 +1,9 @@
 // Adaptive codes for whole numbers. A number is written as its width in bits, in unary, and then
 // its bits from the top down. The width and the first few bits are learned, and the rest are plain.
-import ./range_coder { Chance, Damaged, Decoder, Encoder }
+import ./range_coder { Chance, Damaged, Decoder, Encoder, Magnitude, max_width }
 
-const max_width = 60
 const learned_widths = 12
 const learned_bits = 3
-
-pub type Magnitude = Int where 0 <= it < 1 << max_width
 
 pub type NumberCode {
   is_wider: [Chance; learned_widths],  // The last one serves all greater widths too.

@@ -1,5 +1,6 @@
 // A binary range coder, whose probabilities adapt to what it codes. A likely bit takes a small
 // fraction of a bit. Carries are handled as they are in LZMA.
+part proofs/range_coder
 
 // The bytes can't have been written by this program.
 pub data Damaged {}
@@ -9,6 +10,10 @@ Damaged is Shown {
 }
 
 const top = 1 << 24
+
+pub const max_width = 60
+pub type Width = Int where 0 <= it <= max_width
+pub type Magnitude = Int where 0 <= it < 1 << max_width
 
 // A Chance is the average of the bits that it has seen, and later of about this many recent ones.
 const memory = 120
@@ -21,6 +26,7 @@ pub type Chance {
   of_one: u16 = 32768,  // out of 65536
   seen: u16 = 0,
 }
+  claim margin <= @of_one <= 65536 - margin, @seen <= memory
 
 pub fn Chance.even() -> Chance { Chance {} }
 
@@ -31,16 +37,80 @@ pub fn Chance.percent(percent: Int) -> Chance {
   Chance { of_one: u16(65536 * percent / 100), seen: 4 }
 }
 
-inline fn Chance.learn(edit self, bit: Bool) {
+// What's been learned after one more bit.
+pub inline fn Chance.after(self, bit: Bool) -> Chance {
+  claim never panics
+
   goal = margin + Int(bit) * (65536 - 2 * margin)
-  @of_one = u16(@of_one + (goal - @of_one) * rates[@seen] / 65536)
-  @seen += u16(@seen < memory)
+  Chance {
+    of_one: u16(@of_one + (goal - @of_one) * rates[@seen] / 65536),
+    seen: @seen + u16(@seen < memory),
+  }
 }
 
-pub type Encoder {
+// The bits so far leave a span of numbers, and the output has to start with one of them, in its
+// first `shifts + 4` bytes. Each bit narrows the span. The encoder and the decoder only keep a few
+// bytes of it, so the claims here and in each of the codes are about the whole span.
+pub spec data Span { low: Int, range: Int, shifts: Int }
+
+pub spec fn Span.first() -> Span { Span { low: 0, range: (1 << 32) - 1, shifts: 0 } }
+
+pub spec fn Span.holds(self, bytes: [u8]) -> Bool {
+  opaque
+  0 <= @shifts <= bytes.size - 4 and @low <= big_endian(bytes[..@shifts + 4]) < @low + @range
+}
+
+pub spec fn Span.is_within(self, outer: Span) -> Bool {
+  every bytes: List<u8> {
+    if @holds(bytes) { outer.holds(bytes) }
+  }
+}
+
+// Whether these bytes are a whole output, with nothing after it.
+pub spec fn Span.ends_in(self, bytes: [u8]) -> Bool { @holds(bytes) and bytes.size == @shifts + 4 }
+
+// A narrow span is written with one more byte.
+spec fn Span.refined(self) -> Span {
+  opaque
+
+  claim result.is_within(self)
+
+  if @range >= top or @shifts < 0 { return self }
+  Span { low: 256 * @low, range: 256 * @range, shifts: @shifts + 1 }
+}
+
+pub spec fn Span.after(self, chance: Chance, bit: Bool) -> Span {
+  opaque
+
+  claim result.is_within(self)
+
+  split = @range / 65536 * chance.of_one
+  part = if bit {
+    Span { ..self, range: split }
+  } else {
+    Span { ..self, low: @low + split, range: @range - split }
+  }
+
+  part.refined().refined()
+}
+
+spec fn Span.halved(self, bit: Int) -> Span {
+  Span { ..self, low: @low + @range / 2 * bit, range: @range / 2 }.refined()
+}
+
+pub spec fn Span.after_plain(self, number: Magnitude, count: Width) -> Span {
+  decreases count
+  claim result.is_within(self)
+
+  if count == 0 { return self }
+  @halved((number >> (count - 1)) % 2).after_plain(number, count - 1)
+}
+
+// The low end of a span. Most of its bytes are final, and only the last four are in `low`.
+type LowEnd {
+  drained: ProofOnly<List<u8>> = proof_only([]),
   bytes: List<u8> = [],
   low: Int = 0,
-  range: Int = (1 << 32) - 1,
   shifts: Int = 0,  // how many bytes have left `low`
 
   // The bytes that a carry could still change are `held` and then `held_count - 1` of 0xff.
@@ -48,26 +118,56 @@ pub type Encoder {
   held_count: Int = 0,
 }
 
-pub fn Encoder.new() -> Encoder { Encoder {} }
+pub type Encoder { end: LowEnd = LowEnd {}, range: Int = (1 << 32) - 1 }
+  claim top <= @range < 1 << 32, @end.has_room_for(@range)
 
-pub inline fn Encoder.put(edit self, edit chance: Chance, bit: Bool) {
-  split = (@range >> 16) * chance.of_one
-  @low += if bit { 0 } else { split }
-  @range = if bit { split } else { @range - split }
-  chance.learn(bit)
-  while @range < top { @shift() }
+pub spec fn Encoder.span(self) -> Span { @end.span(@range) }
+
+// All that `drain` has given out.
+pub spec fn Encoder.drained(self) -> [u8] { @end.drained }
+
+pub fn Encoder.new() -> Encoder {
+  claim result.span() == Span.first(), result.drained().is_empty()
+
+  Encoder {}
 }
 
-// Writes the low `count` bits of a number, each at the cost of one bit.
-pub fn Encoder.put_plain(edit self, number: Int, count: Int) {
-  for at in reverse 0..count {
-    @range >>= 1
-    @low += @range * ((number >> at) & 1)
-    if @range < top { @shift() }
+pub inline fn Encoder.put(edit self, edit chance: Chance, bit: Bool) {
+  claim @span() == (old self).span().after(old chance, bit), chance == (old chance).after(bit)
+  claim @drained() == (old self).drained()
+
+  split = (@range >> 16) * chance.of_one
+  @end.low += if bit { 0 } else { split }
+  @range = if bit { split } else { @range - split }
+  chance = chance.after(bit)
+  while @range < top {
+    invariant @range >= 1 << 13, @end.has_room_for(@range)
+    invariant @end.span(@range).refined().refined() == (old self).span().after(old chance, bit)
+
+    @end.shift(edit @range)
   }
 }
 
-fn Encoder.shift(edit self) {
+// Writes the low `count` bits of a number, each at the cost of one bit.
+pub fn Encoder.put_plain(edit self, number: Magnitude, count: Width) {
+  claim @span() == (old self).span().after_plain(number, count)
+  claim @drained() == (old self).drained()
+
+  for at in reverse 0..count {
+    invariant @span().after_plain(number, at) == (old self).span().after_plain(number, count)
+
+    @range >>= 1
+    @end.low += @range * ((number >> at) & 1)
+    if @range < top { @end.shift(edit @range) }
+  }
+}
+
+fn LowEnd.shift(edit self, edit range: Int) {
+  proved require 0 < range < top, @has_room_for(range)
+  claim range == 256 * old range, @has_room_for(range)
+  claim @span(range) == (old self).span(old range).refined()
+  claim @low == (old @low) % top * 256, @drained == old @drained
+
   byte = (@low >> 24) & 0xff
   carry = @low >> 32
   if byte != 0xff or carry == 1 or @held_count == 0 {
@@ -77,79 +177,145 @@ fn Encoder.shift(edit self) {
 
   @held_count += 1
   @low = (@low & (top - 1)) << 8
-  @range <<= 8
+  range <<= 8
   @shifts += 1
+  prove @front()[..@front().size - 1].size == (old self).front().size
+  prove big_endian(@front()) == 256 * (big_endian((old self).front()) + carry) + byte
 }
 
-fn Encoder.release(edit self, carry: Int) {
+fn LowEnd.release(edit self, carry: Int) {
+  proved require 0 <= carry <= 1, 0 <= @held <= 0xff - carry, @held_count >= carry
+  claim @held_count == 0, @front().size == (old self).front().size
+  claim big_endian(@front()) == big_endian((old self).front()) + carry
+
   for at in 0..@held_count {
+    invariant @bytes == old @bytes + run_of(@held + carry, (0xff + carry) % 256, at)
+
     @bytes.push(u8.wrap(carry + if at == 0 { @held } else { 0xff }))
   }
 
+  proof if carry == 1 { carry_crosses(@drained + old @bytes, @held, @held_count) }
   @held_count = 0
 }
 
 // Grows with each bit that's written. Of two encoders, the one with the smaller number has used
 // strictly fewer bits, counting fractions of a bit. It's exact, but it isn't itself a count of
 // bits.
-pub fn Encoder.spent(self) -> Int { (@shifts + 1) * (1 << 32) - @range }
+pub fn Encoder.spent(self) -> Int { (@end.shifts + 1) * (1 << 32) - @range }
 
 // Moves out the bytes that are final, so that the encoder is cheap to copy.
 pub fn Encoder.drain(edit self, edit out: List<u8>) {
-  out.extend(@bytes)
-  @bytes.clear()
+  proved require out == @drained()
+  claim out == @drained(), @span() == (old self).span()
+
+  out.extend(@end.bytes)
+  @end.drained = proof_only(@end.drained + @end.bytes)
+  @end.bytes.clear()
 }
 
-pub fn Encoder.finish(edit self, edit out: List<u8>) {
-  for _ in 0..4 {
-    @range = 1
-    @shift()
+pub fn Encoder.finish(self, edit out: List<u8>) {
+  proved require out == @drained()
+  claim @span().ends_in(out)
+
+  var end = copy @end
+  for count in 0..4 {
+    invariant end.has_room_for(1), end.drained == @end.drained
+    invariant end.shifts == @end.shifts + count, end.low % pow256(count) == 0
+    invariant end.span(1).low == @span().low * pow256(count)
+
+    var range = 1
+    end.shift(edit range)
   }
 
-  @release(0)
-  @drain(edit out)
+  end.release(0)
+  out.extend(end.bytes)
 }
 
-pub type Decoder { bytes: [u8], at: Size, code: Int, range: Int }
+pub type Decoder { pub readonly bytes: [u8], at: Size, code: Int, range: Int }
+  claim 4 <= @at <= @bytes.size, top <= @range < 1 << 32
+
+pub spec fn Decoder.span(self) -> Span {
+  Span { low: big_endian(@bytes[..@at]) - @code, range: @range, shifts: @at - 4 }
+}
+
+// Whether the input is that of an encoder which went on to this span.
+pub spec fn Decoder.leads_to(self, span: Span) -> Bool { span.holds(@bytes) }
 
 pub fn Decoder.new(bytes: [u8]) -> Decoder {
+  claim if Span.first().holds(bytes) {
+    succeeds and result.span() == Span.first() and result.bytes == bytes
+  }
+
   code = bytes.be32(0) else fail Damaged {}
   if code == u32.max_value() { fail Damaged {} }
   Decoder { bytes, at: 4, code, range: (1 << 32) - 1 }
 }
 
 pub inline fn Decoder.get(edit self, edit chance: Chance) -> Bool {
+  claim every bit: Bool {
+    next = (old self).span().after(old chance, bit)
+    if (old self).leads_to(next) {
+      succeeds and result == bit and @span() == next and chance == (old chance).after(bit)
+    }
+  }
+
   split = (@range >> 16) * chance.of_one
   bit = @code < split
   @code -= if bit { 0 } else { split }
-  @range = if bit { split } else { @range - split }
-  chance.learn(bit)
-  while @range < top { @shift() }
+  var range = if bit { split } else { @range - split }
+  chance = chance.after(bit)
+  while range < top {
+    invariant range >= 1 << 13
+    invariant Span { ..@span(), range }.refined().refined()
+      == (old self).span().after(old chance, bit)
+
+    @shift(edit range)
+  }
+
+  @range = range
   bit
 }
 
-pub fn Decoder.get_plain(edit self, count: Int) -> Int {
+pub fn Decoder.get_plain(edit self, count: Width) -> Int {
+  claim every sent: Magnitude {
+    next = (old self).span().after_plain(sent, count)
+    if (old self).leads_to(next) {
+      succeeds and sent == (sent >> count) * (1 << count) + result and @span() == next
+    }
+  }
+
   var number = 0
-  for _ in 0..count {
-    @range >>= 1
-    bit = Int(@code >= @range)
-    @code -= @range * bit
-    if @code >= @range { fail Damaged {} }  // Halving an odd range leaves one code unused.
+  for done in 0..count {
+    invariant every sent: Magnitude {
+      next = (old self).span().after_plain(sent, count)
+      if (old self).leads_to(next) {
+        @span().after_plain(sent, count - done) == next
+          and sent >> (count - done) == (sent >> count) * (1 << done) + number
+      }
+    }
+
+    var range = @range >> 1
+    bit = Int(@code >= range)
+    @code -= range * bit
+    if @code >= range { fail Damaged {} }  // Halving an odd range leaves one code unused.
     number = 2 * number + bit
-    if @range < top { @shift() }
+    if range < top { @shift(edit range) }
+    @range = range
   }
 
   number
 }
 
-inline fn Decoder.shift(edit self) {
+inline fn Decoder.shift(edit self, edit range: Int) {
   byte = @bytes.get(@at) else fail Damaged {}
   @code = (@code << 8) | Int(byte)
-  @range <<= 8
+  range <<= 8
   @at += 1
 }
 
 // The decoder reads exactly the bytes that the encoder wrote.
 pub fn Decoder.finish(self) {
+  claim if @span().ends_in(@bytes) { succeeds }
+
   if @at != @bytes.size { fail Damaged {} }
 }
