@@ -60,6 +60,13 @@ pub spec fn Span.holds(self, bytes: [u8]) -> Bool {
   0 <= @shifts <= bytes.size - 4 and @low <= big_endian(bytes[..@shifts + 4]) < @low + @range
 }
 
+// Stands for writing something that has no code.
+pub spec fn Span.empty() -> Span {
+  claim every bytes: List<u8> { not result.holds(bytes) }
+
+  Span { low: 0, range: 0, shifts: 0 }
+}
+
 pub spec fn Span.is_within(self, outer: Span) -> Bool {
   every bytes: List<u8> {
     if @holds(bytes) { outer.holds(bytes) }

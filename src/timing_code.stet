@@ -1,6 +1,8 @@
 // The code for a note's offset.
-import ./numbers { NumberCode }
-import ./range_coder { Chance, Decoder, Encoder }
+part proofs/timing_code
+
+import ./numbers { NumberCode, Signed }
+import ./range_coder { Chance, Decoder, Encoder, Magnitude, Span, Width }
 import ./timeline { Offset }
 
 // What a note is timed from.
@@ -13,8 +15,10 @@ pub type Role =
 const gap_classes = 16
 const spread_classes = 14
 
+type Spread = Int where 0 <= it <= 1 << 30
+
 pub type TimingCode {
-  gap_noise: Int,  // how many low bits of a gap are too fine to learn
+  gap_noise: Width,  // how many low bits of a gap are too fine to learn
   is_tied: [Chance; 4] = [
     Chance.percent(1),
     Chance.percent(3),
@@ -24,9 +28,9 @@ pub type TimingCode {
   pause: NumberCode = NumberCode.new(9),
   flam: NumberCode = NumberCode.new(2),
   gaps: [NumberCode; gap_classes] = [NumberCode.new(4); gap_classes],  // by the gap before
-  last_gap: Int = 0,
+  last_gap: Magnitude = 0,
   departures: [NumberCode; spread_classes] = first_departures(),  // by the spread
-  spread: Int,  // the mean size of recent departures from the beat, in 1024ths of a step
+  spread: Spread,  // the mean size of recent departures from the beat, in 1024ths of a step
 }
 
 fn first_departures() -> [NumberCode; spread_classes] {
@@ -38,6 +42,8 @@ fn first_departures() -> [NumberCode; spread_classes] {
 // `step` is the timeline's, in microseconds. Gaps are learned to about 4 ms, and a dancer is first
 // taken to miss the beat by about 10 ms.
 pub fn TimingCode.new(step: Int) -> TimingCode {
+  require step >= 1
+
   TimingCode { gap_noise: u64(4_000 / step).bit_width(), spread: 1024 * 10_000 / step }
 }
 
@@ -45,6 +51,8 @@ pub fn TimingCode.new(step: Int) -> TimingCode {
 pub fn TimingCode.usual_departure(self) -> Int { @spread }
 
 pub fn TimingCode.put(edit self, edit encoder: Encoder, offset: Offset, role: Role) {
+  claim (self, encoder.span()) == (old self).sent((old encoder).span(), offset, role)
+
   encoder.put(edit @is_tied[Int(role)], offset is :tied)
   :steps(steps) = offset else return
   match role {
@@ -58,6 +66,13 @@ pub fn TimingCode.put(edit self, edit encoder: Encoder, offset: Offset, role: Ro
 }
 
 pub fn TimingCode.get(edit self, edit decoder: Decoder, role: Role) -> Offset {
+  claim every offset: Offset {
+    whole = (old self).sent((old decoder).span(), offset, role)
+    if (old decoder).leads_to(whole.1) {
+      succeeds and result == offset and (self, decoder.span()) == whole
+    }
+  }
+
   if decoder.get(edit @is_tied[Int(role)]) { return :tied }
   steps = match role {
     :opening => @pause.get(edit decoder, @gap_noise)
@@ -70,7 +85,10 @@ pub fn TimingCode.get(edit self, edit decoder: Decoder, role: Role) -> Offset {
   :steps(steps)
 }
 
-fn TimingCode.learn(edit self, steps: Int, role: Role) {
+fn TimingCode.learn(edit self, steps: Signed, role: Role) {
+  require steps >= 0 or role == :leading
+  claim never panics
+
   if role == :free { @last_gap = steps }
   if role == :leading {
     // One stumble says little about the next strike, so it counts for only so much.

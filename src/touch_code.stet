@@ -1,14 +1,19 @@
 // The code for a strike's foot and strength. On a beat, they're predicted by their echo, which is
 // how the same spot was struck in earlier cycles.
+part proofs/touch_code
+
 import ./numbers { NumberCode }
-import ./range_coder { Chance, Damaged, Decoder, Encoder }
+import ./range_coder { Chance, Damaged, Decoder, Encoder, Span }
 import ./strength { Level }
 import ./strikes { Foot }
 
 pub data Touch { foot: Foot, level: Level }
 
 // The last foot on a spot, and a running mean of its levels, in sixteenths.
-pub data Echo { foot: Foot, level: Int, count: Int }
+pub data Echo { foot: Foot, level: MeanLevel, count: EchoCount }
+
+type MeanLevel = Int where 0 <= it <= 16 * 111
+type EchoCount = Int where 1 <= it <= 5
 
 pub fn echo_after(echo: Echo?, touch: Touch) -> Echo {
   before = echo else return Echo { foot: touch.foot, level: 16 * touch.level, count: 1 }
@@ -25,13 +30,16 @@ pub type TouchCode {
 
   // By the recent feet, or from 64 on, by the echo's foot, the last foot and the recent echoes.
   is_right: [Chance; 96] = [Chance.even(); 96],
-  usual_levels: [[Int; 2]; 3] = [[60 * 16; 2]; 3],      // by stress and foot, in sixteenths
-  surprises: [NumberCode; 5] = [NumberCode.new(2); 5],  // by stress, or else by the echo's count
+  usual_levels: [[MeanLevel; 2]; 3] = [[60 * 16; 2]; 3],  // by stress and foot, in sixteenths
+  surprises: [NumberCode; 5] = [NumberCode.new(2); 5],    // by stress, or else by the echo's count
 }
+  claim 0 <= @recent_feet < 64, 0 <= @recent_echoes < 8
 
 pub fn TouchCode.new() -> TouchCode { TouchCode {} }
 
 pub fn TouchCode.put(edit self, edit encoder: Encoder, touch: Touch, stress: Stress, echo: Echo?) {
+  claim (self, encoder.span()) == (old self).sent((old encoder).span(), touch, stress, echo)
+
   encoder.put(edit @is_right[@foot_context(echo)], touch.foot == :right)
   surprise = touch.level - @expected_level(touch.foot, stress, echo)
   @surprises[level_context(stress, echo)].put_signed(edit encoder, surprise)
@@ -39,6 +47,13 @@ pub fn TouchCode.put(edit self, edit encoder: Encoder, touch: Touch, stress: Str
 }
 
 pub fn TouchCode.get(edit self, edit decoder: Decoder, stress: Stress, echo: Echo?) -> Touch {
+  claim every touch: Touch {
+    whole = (old self).sent((old decoder).span(), touch, stress, echo)
+    if (old decoder).leads_to(whole.1) {
+      succeeds and result == touch and (self, decoder.span()) == whole
+    }
+  }
+
   foot: Foot = if decoder.get(edit @is_right[@foot_context(echo)]) { :right } else { :left }
   surprise = @surprises[level_context(stress, echo)].get_signed(edit decoder)
   level = Level.of(@expected_level(foot, stress, echo) + surprise) else fail Damaged {}
