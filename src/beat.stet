@@ -1,4 +1,5 @@
 // A beat description: a tempo that may drift, and the place of each strike in its beats.
+part proofs/beat
 
 // A position within a beat is counted in these parts of it.
 pub const whole_beat = 65536
@@ -65,6 +66,8 @@ pub data Beat { tempo: Tempo, drift: Drift, cycle: Cycle, spots: List<Spot> }
   where are_in_order(spots)
 
 fn are_in_order(spots: [Spot]) -> Bool {
+  claim result == (spots.size > 0 and spots[0].beat == 0 and are_neighbors_in_order(spots))
+
   first = spots.first() else return false
   for at in 1..spots.size {
     (before, spot) = (spots[at - 1], spots[at])
@@ -86,10 +89,31 @@ pub data Figure { division: Division = :whole, struck: u8 = 0, crowded: u8 = 0 }
 pub fn Figure.is_struck(self, slot: Int) -> Bool { ((@struck >> slot) & 1) == 1 }
 pub fn Figure.is_crowded(self, slot: Int) -> Bool { ((@crowded >> slot) & 1) == 1 }
 
+pub fn Beat.figures(self) -> List<Figure> {
+  claim never panics
+  claim result.size == @spots[@spots.size - 1].beat + 1 and are_figures_of(result, @spots)
+  claim every at in 0..result.size { result[at].is_possible() } by {
+    figure_is_possible(result, @spots, at)
+  }
+
+  claim result[0].struck != 0 by { prove result[0].is_struck(@spots[0].slot) }
+
+  proof all_in_order(@spots)
+  figures_of(@spots)
+}
+
 pub fn figures_of(spots: [Spot]) -> List<Figure> {
+  claim if spots.size > 0 and are_neighbors_in_order(spots) {
+    result.size == spots[spots.size - 1].beat + 1 and are_figures_of(result, spots)
+  }
+
   last = spots.last() else return []
   var figures = List.filled(Int(last.beat) + 1, Figure {})
-  for spot in spots {
+  proof if are_neighbors_in_order(spots) { all_in_order(spots) }
+  for at, spot in spots {
+    invariant figures.size == last.beat + 1
+    invariant if are_neighbors_in_order(spots) { are_figures_of(figures, spots[..at]) }
+
     edit figure = figures[spot.beat]
     bit = u8(1) << spot.slot
     figure.division = spot.division

@@ -1,7 +1,7 @@
 // Prints phrases as rhythm grids, with a row for each foot.
 import time
 import zone { Zone }
-import ./beat { Beat, Division, Spot, figures_of, period_of, whole_beat }
+import ./beat { Beat, Division, Spot, period_of, whole_beat }
 import ./chapter { Performance }
 import ./strength
 import ./strikes { Foot, Strike, second }
@@ -75,7 +75,7 @@ fn Sheet.new(strikes: [Strike], cell_count: Size, cell_width: Size) -> Sheet {
 }
 
 fn beat_sheet(strikes: [Strike], beat: Beat) -> Sheet {
-  figures = figures_of(beat.spots)
+  figures = beat.figures()
   var sheet = Sheet.new(strikes, figures.size, beat_width)
   for at, figure in figures {
     for slot in 0..figure.division.slots {

@@ -1,11 +1,14 @@
 // The code for a beat description: its tempo, drift and cycle, and then a figure for each beat.
 // Dancers repeat their steps, so a figure is often just "the same as a cycle ago".
+part proofs/rhythm_code
+
 import ./beat {
-  Beat, Cycle, Division, Drift, Figure, Spot, Tempo, division_count, figures_of, max_slots,
+  all_in_order, are_figures_of, are_neighbors_in_order, count_before, count_on, key_of, key_splits,
+  low_bits, Beat, Cycle, Division, Drift, Figure, Spot, Tempo, division_count, max_slots,
 }
 import ./numbers { NumberCode }
 import ./phrase { max_notes }
-import ./range_coder { Chance, Damaged, Decoder, Encoder }
+import ./range_coder { Chance, Damaged, Decoder, Encoder, Span }
 
 pub type RhythmCode {
   pub readonly last_tempo: Tempo = 92,  // 120 beats a minute
@@ -37,7 +40,10 @@ pub type RhythmCode {
 pub fn RhythmCode.new() -> RhythmCode { RhythmCode {} }
 
 pub fn RhythmCode.put(edit self, edit encoder: Encoder, beat: Beat) {
-  figures = figures_of(beat.spots)
+  spec whole = (old self).sent((old encoder).span(), beat)
+  claim (self, encoder.span()) == whole
+
+  figures = beat.figures()
   @tempo_change.put_signed(edit encoder, beat.tempo - @last_tempo)
   @last_tempo = beat.tempo
   @drift.put(edit encoder, Int(beat.drift))
@@ -46,6 +52,8 @@ pub fn RhythmCode.put(edit self, edit encoder: Encoder, beat: Beat) {
 
   var repeats = 1, last = Division.whole
   for at, figure in figures {
+    invariant 0 <= repeats < 4 and @figures_sent(encoder.span(), beat, at, repeats, last) == whole
+
     is_repeat = figures.get(at - beat.cycle) == figure
     if at >= beat.cycle {
       encoder.put(edit @is_repeat[repeats], is_repeat)
@@ -57,21 +65,45 @@ pub fn RhythmCode.put(edit self, edit encoder: Encoder, beat: Beat) {
   }
 
   var start = 0
-  for end in 1..=beat.spots.size {
+  for end in 1..beat.spots.size + 1 {
+    invariant 0 <= start < end and @crowds_sent(encoder.span(), beat.spots, start) == whole
+    invariant (start < beat.spots.size or end > beat.spots.size)
+      and every at in start..min(end, beat.spots.size) { beat.spots[at] == beat.spots[start] }
+    invariant end <= beat.spots.size or start == beat.spots.size
+
     if end < beat.spots.size and not beat.leads(end) { continue }
+    proof crowd_ends(beat.spots, start, end)
     if end - start > 1 { @crowd_size.put(edit encoder, end - start - 2) }
     start = end
   }
 }
 
 pub fn RhythmCode.get(edit self, edit decoder: Decoder) -> Beat {
+  claim every beat: Beat {
+    whole = (old self).sent((old decoder).span(), beat)
+    if beat.spots.size <= max_notes and (old decoder).leads_to(whole.1) {
+      succeeds and result == beat and (self, decoder.span()) == whole
+    }
+  }
+
   @last_tempo = Tempo.of(@last_tempo + @tempo_change.get_signed(edit decoder)) else fail Damaged {}
   drift = Drift.all.get(@drift.get(edit decoder)) else fail Damaged {}
   cycle = Cycle.of(@cycle.get(edit decoder) + 1) else fail Damaged {}
   last_beat = u16.of(@beat_count.get(edit decoder)) else fail Damaged {}
 
   var figures = List<Figure>(), repeats = 1, last = Division.whole
-  for at in 0..=Int(last_beat) {
+  for at in 0..Int(last_beat) + 1 {
+    invariant 0 <= repeats < 4 and figures.size == at
+    invariant every beat: Beat {
+      whole = (old self).sent((old decoder).span(), beat)
+      if beat.spots.size <= max_notes and (old decoder).leads_to(whole.1) {
+        (@last_tempo, drift, cycle) == (beat.tempo, beat.drift, beat.cycle)
+          and beat.figures().size == last_beat + 1
+          and figures == beat.figures()[..at]
+          and @figures_sent(decoder.span(), beat, at, repeats, last) == whole
+      }
+    }
+
     var is_repeat = false
     if at >= cycle {
       is_repeat = decoder.get(edit @is_repeat[repeats])
@@ -88,9 +120,38 @@ pub fn RhythmCode.get(edit self, edit decoder: Decoder) -> Beat {
 }
 
 fn RhythmCode.get_spots(edit self, edit decoder: Decoder, figures: [Figure]) -> List<Spot> {
+  claim every sent: List<Spot> {
+    whole = (old self).crowds_sent((old decoder).span(), sent, 0)
+    if are_spots_of(sent, figures) and (old decoder).leads_to(whole.1) {
+      succeeds and result == sent and (self, decoder.span()) == whole
+    }
+  }
+
   var spots = List<Spot>()
   for at, figure in figures {
+    invariant every sent: List<Spot> {
+      whole = (old self).crowds_sent((old decoder).span(), sent, 0)
+      if are_spots_of(sent, figures) and (old decoder).leads_to(whole.1) {
+        spots == sent[..count_before(sent, key_of(at, 0))]
+          and @crowds_sent(decoder.span(), sent, spots.size) == whole
+      }
+    }
+
     for slot in 0..figure.division.slots {
+      invariant every sent: List<Spot> {
+        whole = (old self).crowds_sent((old decoder).span(), sent, 0)
+        if are_spots_of(sent, figures) and (old decoder).leads_to(whole.1) {
+          spots == sent[..count_before(sent, key_of(at, slot))]
+            and @crowds_sent(decoder.span(), sent, spots.size) == whole
+        }
+      }
+
+      prove every sent: List<Spot> {
+        if are_spots_of(sent, figures) { is_next_crowd(sent, figure, at, slot) }
+      } by {
+        next_crowd(sent, figures, at, slot)
+      }
+
       if not figure.is_struck(slot) { continue }
       count = if figure.is_crowded(slot) { @crowd_size.get(edit decoder) + 2 } else { 1 }
       if spots.size + count > max_notes { fail Damaged {} }
@@ -102,13 +163,21 @@ fn RhythmCode.get_spots(edit self, edit decoder: Decoder, figures: [Figure]) -> 
 }
 
 fn RhythmCode.put_figure(edit self, edit encoder: Encoder, figure: Figure, last: Division) {
+  spec whole = (old self).figure_sent((old encoder).span(), figure, last, 0)
+  claim (self, encoder.span()) == whole
+
   number = Int(figure.division)
   for asked in 0..min(number + 1, division_count - 1) {
+    invariant @figure_sent(encoder.span(), figure, last, asked) == whole
+
     encoder.put(edit @is_division[Int(last)][asked], asked == number)
   }
 
   var so_far = 1
   for slot in 0..figure.division.slots {
+    invariant 1 <= so_far < 2 << slot
+      and @struck_sent(encoder.span(), figure, slot, so_far) == whole
+
     encoder.put(edit @is_struck[number][so_far], figure.is_struck(slot))
     so_far = 2 * so_far + Int(figure.is_struck(slot))
   }
@@ -116,18 +185,44 @@ fn RhythmCode.put_figure(edit self, edit encoder: Encoder, figure: Figure, last:
   encoder.put(edit @has_crowd, figure.crowded != 0)
   if figure.crowded == 0 { return }
   for slot in 0..figure.division.slots {
+    invariant @crowded_sent(encoder.span(), figure, slot) == whole
+
     if figure.is_struck(slot) { encoder.put(edit @is_crowded[slot], figure.is_crowded(slot)) }
   }
 }
 
 fn RhythmCode.get_figure(edit self, edit decoder: Decoder, last: Division) -> Figure {
+  claim every sent: Figure {
+    whole = (old self).figure_sent((old decoder).span(), sent, last, 0)
+    if sent.is_possible() and (old decoder).leads_to(whole.1) {
+      succeeds and result == sent and (self, decoder.span()) == whole
+    }
+  }
+
   var number = 0
-  while number < division_count - 1 and not decoder.get(edit @is_division[Int(last)][number]) {
+  while number < division_count - 1 {
+    invariant every sent: Figure {
+      whole = (old self).figure_sent((old decoder).span(), sent, last, 0)
+      if sent.is_possible() and (old decoder).leads_to(whole.1) {
+        number <= Int(sent.division) and @figure_sent(decoder.span(), sent, last, number) == whole
+      }
+    }
+
+    if decoder.get(edit @is_division[Int(last)][number]) { break }
     number += 1
   }
 
   var figure = Figure { division: Division.all[number] }, so_far = 1
   for slot in 0..figure.division.slots {
+    invariant 1 <= so_far < 2 << slot
+    invariant every sent: Figure {
+      whole = (old self).figure_sent((old decoder).span(), sent, last, 0)
+      if sent.is_possible() and (old decoder).leads_to(whole.1) {
+        figure == Figure { ..sent, struck: low_bits(sent.struck, slot), crowded: 0 }
+          and @struck_sent(decoder.span(), sent, slot, so_far) == whole
+      }
+    }
+
     is_struck = decoder.get(edit @is_struck[number][so_far])
     figure.struck |= u8(is_struck) << slot
     so_far = 2 * so_far + Int(is_struck)
@@ -135,6 +230,14 @@ fn RhythmCode.get_figure(edit self, edit decoder: Decoder, last: Division) -> Fi
 
   if not decoder.get(edit @has_crowd) { return figure }
   for slot in 0..figure.division.slots {
+    invariant every sent: Figure {
+      whole = (old self).figure_sent((old decoder).span(), sent, last, 0)
+      if sent.is_possible() and (old decoder).leads_to(whole.1) {
+        figure == Figure { ..sent, crowded: low_bits(sent.crowded, slot) }
+          and @crowded_sent(decoder.span(), sent, slot) == whole
+      }
+    }
+
     if figure.is_struck(slot) {
       figure.crowded |= u8(decoder.get(edit @is_crowded[slot])) << slot
     }
