@@ -3,10 +3,12 @@
 //
 // A phrase is its beat description, or else its number of notes, and then each note's offset, foot
 // and strength.
+part proofs/phrase_code
+
 import ./beat { Beat, max_cycle, max_slots }
 import ./numbers { NumberCode }
 import ./phrase { Note, Phrase, max_notes }
-import ./range_coder { Chance, Damaged, Decoder, Encoder }
+import ./range_coder { Chance, Damaged, Decoder, Encoder, Span }
 import ./rhythm_code { RhythmCode }
 import ./timing_code { Role, TimingCode }
 import ./touch_code { Echo, Stress, Touch, TouchCode, echo_after }
@@ -23,6 +25,9 @@ pub type PhraseCode {
 pub fn PhraseCode.new(step: Int) -> PhraseCode { PhraseCode { timing: TimingCode.new(step) } }
 
 pub fn PhraseCode.put(edit self, edit encoder: Encoder, phrase: Phrase) {
+  spec whole = (old self).sent((old encoder).span(), phrase)
+  claim (self, encoder.span()) == whole
+
   encoder.put(edit @has_beat, phrase.beat is not none)
   if phrase.beat is some(beat) {
     @rhythm.put(edit encoder, beat)
@@ -32,6 +37,8 @@ pub fn PhraseCode.put(edit self, edit encoder: Encoder, phrase: Phrase) {
 
   var echoes = no_echoes
   for at, note in phrase.notes {
+    invariant @notes_sent(encoder.span(), phrase, at, echoes) == whole
+
     cue = cue_for(phrase.beat, at)
     touch = Touch { foot: note.foot, level: note.level }
     @timing.put(edit encoder, note.offset, cue.role)
@@ -41,6 +48,13 @@ pub fn PhraseCode.put(edit self, edit encoder: Encoder, phrase: Phrase) {
 }
 
 pub fn PhraseCode.get(edit self, edit decoder: Decoder) -> Phrase {
+  claim every phrase: Phrase {
+    whole = (old self).sent((old decoder).span(), phrase)
+    if (old decoder).leads_to(whole.1) {
+      succeeds and result == phrase and (self, decoder.span()) == whole
+    }
+  }
+
   beat: Beat? = if decoder.get(edit @has_beat) { @rhythm.get(edit decoder) } else { none }
   size = beat?.spots.size else (@free_size.get(edit decoder) + 1)
   if size > max_notes { fail Damaged {} }
@@ -48,6 +62,16 @@ pub fn PhraseCode.get(edit self, edit decoder: Decoder) -> Phrase {
   var notes = List<Note>(), echoes = no_echoes
   notes.reserve(size)
   for at in 0..size {
+    invariant every phrase: Phrase {
+      whole = (old self).sent((old decoder).span(), phrase)
+      if (old decoder).leads_to(whole.1) {
+        beat == phrase.beat
+          and size == phrase.notes.size
+          and notes == phrase.notes[..at]
+          and @notes_sent(decoder.span(), phrase, at, echoes) == whole
+      }
+    }
+
     cue = cue_for(beat, at)
     offset = @timing.get(edit decoder, cue.role)
     touch = @touch.get(edit decoder, cue.stress, echoes[cue.echo])
@@ -59,7 +83,8 @@ pub fn PhraseCode.get(edit self, edit decoder: Decoder) -> Phrase {
 }
 
 // Each slot of a cycle has an echo for its leading strike, and one for any that trail it.
-const no_echoes: [Echo?; 2 * max_cycle * max_slots] = [none; 2 * max_cycle * max_slots]
+type Echoes = [Echo?; 2 * max_cycle * max_slots]
+const no_echoes: Echoes = [none; 2 * max_cycle * max_slots]
 
 // What both sides know about a note before it's coded. `echo` is a position among the echoes.
 type Cue { role: Role, stress: Stress, echo: Size }
