@@ -35,10 +35,12 @@ pub table Drift | shift: Int | stretch: Int {
 pub const tempo_count = 204
 pub type Tempo = Int where 0 <= it < tempo_count
 
-const periods: List<Int> = list_periods()
+pub type Period = Int where 200_000 <= it <= 1_600_000
 
-fn list_periods() -> List<Int> {
-  var list = List<Int>(), period = 200_000
+const periods: List<Period> = list_periods()
+
+fn list_periods() -> List<Period> {
+  var list = List<Period>(), period = 200_000
   for _ in 0..tempo_count {
     list.push(period)
     period += period / 100
@@ -48,7 +50,7 @@ fn list_periods() -> List<Int> {
 }
 
 // The length of a beat, in microseconds.
-pub fn period_of(tempo: Tempo) -> Int { periods[tempo] }
+pub fn period_of(tempo: Tempo) -> Period { periods[tempo] }
 
 pub fn nearest_tempo(period: Int) -> Tempo {
   periods[..tempo_count - 1].partition_point(shorter => shorter + shorter / 200 < period)

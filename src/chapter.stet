@@ -1,18 +1,24 @@
 // A chapter is a run of phrases that's coded on its own, with nothing learned beforehand.
 import ./beat { Beat }
 import ./habits { Habits }
-import ./performer { Performer }
+import ./performer { Performer, time_before }
 import ./phrase
 import ./phrase_code { PhraseCode }
 import ./range_coder { Damaged, Decoder, Encoder }
 import ./search { Dancer }
-import ./strikes { Strike, are_whole_ticks, tick_of }
+import ./strikes { Strike, are_valid, are_whole_ticks, tick_of }
 import ./timeline { Precision }
 
 pub data Chapter { strike_count: Size, bytes: [u8] }
 
 // All that has been written and learned so far. A copy can try a phrase without committing to it.
-type Writer { performer: Performer, code: PhraseCode, encoder: Encoder, has_beat: Bool = false }
+type Writer {
+  performer: Performer,
+  code: PhraseCode,
+  encoder: Encoder,
+  has_beat: Bool = false,
+  last_logged: Int = -1,  // the true time of the last strike
+}
 
 fn Writer.new(precision: Precision) -> Writer {
   performer = Performer.new(precision)
@@ -21,16 +27,20 @@ fn Writer.new(precision: Precision) -> Writer {
 
 // Returns this writer as it would be after one more phrase.
 fn Writer.after(self, strikes: [Strike], beat: Beat?) -> Writer {
+  proved require @performer.may_describe(strikes, @last_logged)
   claim result.has_beat == (beat is not none)
 
   var next = copy self
-  next.code.put(edit next.encoder, next.performer.describe(strikes, beat))
+  next.code.put(edit next.encoder, next.performer.describe(strikes, beat, @last_logged))
+  next.last_logged = strikes[strikes.size - 1].time
   next.has_beat = beat is not none
   next
 }
 
 // Really writes the phrase in free timing and on each beat, and keeps whichever took fewest bits.
 fn Writer.after_cheapest(self, strikes: [Strike], beats: [Beat]) -> Writer {
+  proved require @performer.may_describe(strikes, @last_logged)
+
   // Free timing is used exactly when no beat takes fewer bits.
   claim result.has_beat == any beat in beats {
     @after(strikes, beat).encoder.spent() < @after(strikes, none).encoder.spent()
@@ -58,9 +68,14 @@ fn Writer.dancer(self) -> Dancer {
 }
 
 pub fn encode(strikes: [Strike], precision: Precision) -> List<u8> {
+  proved require are_valid(strikes, precision.places)
+
   var writer = Writer.new(precision), bytes = List<u8>(), at = 0
   while at < strikes.size {
     invariant bytes == writer.encoder.drained()
+    invariant writer.last_logged == time_before(strikes, at, -1)
+    invariant writer.performer.timeline.is_close_to(writer.last_logged)
+    invariant writer.performer.timeline.tick == tick_of(precision.places)
 
     next = strikes[at..at + phrase.first_size(strikes[at..])]
     writer = writer.after_cheapest(next, search.find_beats(next, writer.dancer()))

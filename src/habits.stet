@@ -1,6 +1,6 @@
 // What has been learned about where this dancer really places each slot, and each foot.
 import ./beat { Division, Spot, division_count, max_slots, whole_beat }
-import ./strikes { Foot }
+import ./strikes { Foot, second }
 
 // A habit is the mean of what has been seen, and later of about this many recent strikes.
 const memory = 128
@@ -11,10 +11,13 @@ const max_lean = 50_000
 
 // The shift is kept in 256ths, or small corrections would round to nothing.
 type Habit { fine_shift: Int = 0, seen: Int = 0 }
+  claim @fine_shift.abs() <= 256 * max_lean, 0 <= @seen <= memory
 
 fn Habit.shift(self) -> Int { @fine_shift / 256 }
 
 fn Habit.learn(edit self, lateness: Int, limit: Int) {
+  require 0 <= limit <= max_lean
+
   @seen = min(@seen + 1, memory)
   @fine_shift = (@fine_shift + 256 * lateness / (@seen + 3)).clamp(-256 * limit, 256 * limit)
 }
@@ -24,6 +27,7 @@ pub type Habits {
   left_lean: Habit = Habit {},  // in microseconds. The right foot leans as far the other way.
   beat_lateness: Int = 0,       // how late the last few strikes on the beat were, in microseconds
 }
+  claim @beat_lateness.abs() <= second
 
 pub fn Habits.new() -> Habits { Habits {} }
 
@@ -42,6 +46,8 @@ fn side(foot: Foot) -> Int {
 // `lateness` is what remained after the habits were allowed for. The first slot is the beat itself,
 // so it never moves. If that's late too, the pulse is behind a change of tempo, which is no habit.
 pub fn Habits.learn(edit self, spot: Spot, foot: Foot, lateness: Int, period: Int) {
+  require lateness.abs() <= second
+
   @left_lean.learn(side(foot) * lateness / 4, max_lean)
   if spot.slot == 0 {
     @beat_lateness += (lateness - @beat_lateness) / 8

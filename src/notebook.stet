@@ -14,7 +14,7 @@ import ./chapter { Chapter }
 import ./fidelity
 import ./phrase
 import ./range_coder { Damaged }
-import ./strikes { Log, Places, Strike, are_whole_ticks, is_valid, tick_of, time_limit }
+import ./strikes { Log, Places, Strike, are_valid, are_whole_ticks, is_valid, tick_of, time_limit }
 import ./timeline { Precision, Tolerance }
 
 const magic = "TAP"
@@ -68,6 +68,8 @@ fn is_well_formed(log: Log) -> Bool {
 }
 
 fn encode(strikes: [Strike], precision: Precision, chapter_size: Size) -> List<u8> {
+  proved require are_valid(strikes, precision.places)
+
   parts = split(strikes, precision.tolerance, chapter_size)
   coded = parallel.map(parts, ((start, end)) => chapter.encode(strikes[start..end], precision))
 

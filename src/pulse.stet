@@ -1,6 +1,7 @@
 // Follows a drifting beat. Each strike pulls the beat toward itself, so tempo changes cost no bits
 // of their own. The arithmetic is in whole numbers, since it's part of the file format.
 import ./beat { Drift, whole_beat }
+import ./strikes { time_limit }
 
 const shortest_period = 150_000
 const longest_period = 2_000_000
@@ -16,6 +17,14 @@ pub type Pulse {
 // A pulse that has a strike at this time and position in its first beat.
 pub fn Pulse.new(time: Int, position: Int, period: Int, drift: Drift) -> Pulse {
   Pulse { start: time - period * position / whole_beat, period, drift }
+}
+
+// Whether it could have come to this after so many beats and strikes. That keeps its sums small.
+pub spec fn Pulse.is_possible(self, beats: Int, heard: Int) -> Bool {
+  drifted = (heard + 16) * (longest_period / 8)
+  shortest_period <= @period <= longest_period
+    and 1 <= @heard <= heard
+    and -drifted <= @start <= 2 * time_limit + beats * longest_period + drifted
 }
 
 pub fn Pulse.time_of(self, position: Int) -> Int { @start + @period * position / whole_beat }

@@ -55,11 +55,13 @@ pub spec fn are_in_order(strikes: [Strike]) -> Bool {
 }
 
 // What's true of any log that has been read.
-pub spec fn is_valid(log: Log) -> Bool {
-  are_whole_ticks(log.strikes, log.places)
-    and are_in_order(log.strikes)
-    and every strike in log.strikes { strike.time < time_limit }
+pub spec fn are_valid(strikes: [Strike], places: Places) -> Bool {
+  are_whole_ticks(strikes, places)
+    and are_in_order(strikes)
+    and every strike in strikes { strike.time < time_limit }
 }
+
+pub spec fn is_valid(log: Log) -> Bool { are_valid(log.strikes, log.places) }
 
 // What a decimal number of seconds stands for, in microseconds, and how many decimals it has.
 spec fn time_in(field: [u8]) -> (Int, Int)? {

@@ -21,11 +21,17 @@ pub type Timeline {
   reach: Tolerance,  // the tolerance, in whole ticks
   last: Int,         // the previous strike's restored time, in ticks
 } where -1 <= last < 2 * time_limit
+  claim @reach * @tick <= second, @last * @tick < 2 * time_limit
 
 pub fn Timeline.new(precision: Precision) -> Timeline {
+  claim result.tolerance() <= precision.tolerance, result.is_close_to(-1)
+
   tick = tick_of(precision.places)
   Timeline { tick, reach: precision.tolerance / tick, last: -1 }
 }
+
+// In microseconds.
+pub spec fn Timeline.tolerance(self) -> Int { @reach * @tick }
 
 // The size of a step, in microseconds.
 pub fn Timeline.step(self) -> Int { (2 * @reach + 1) * @tick }
@@ -41,6 +47,7 @@ pub fn Timeline.measure(self, time: Time, logged_before: Int, predicted: Predict
 
 // Restores the next strike's time. Returns none if it's out of range, which `measure` never causes.
 pub fn Timeline.place(edit self, offset: Offset, predicted: Prediction) -> Time? {
+  claim never panics
   claim @tick == old @tick and @reach == old @reach
   claim if result is some(time) {
     time == @previous() and time >= old @previous() and time % @tick == 0
@@ -61,20 +68,37 @@ pub fn Timeline.place(edit self, offset: Offset, predicted: Prediction) -> Time?
 
 fn Timeline.nearest_tick(self, predicted: Prediction) -> Int { (predicted + @tick / 2) / @tick }
 
-// The promise for one strike, whatever was predicted for it. It assumes only that the strike before
-// was restored within the tolerance, which it then shows of this one. Logged times are in ticks.
-pub fn keeps_its_promise(start: Timeline, before: Int, logged: Int, predicted: Prediction) -> Bool {
-  require -1 <= before <= logged, 0 <= logged < time_limit / start.tick
-  require before - start.reach <= start.last <= before + start.reach
-  require before < 0 or start.last >= 0
-  claim result
+// Whether the previous strike was restored within the tolerance of this time. -1 stands for none.
+pub spec fn Timeline.is_close_to(self, logged: Int) -> Bool {
+  if logged == -1 { return @last == -1 }
+  0 <= logged < time_limit
+    and logged % @tick == 0
+    and @last >= 0
+    and (@last - logged / @tick).abs() <= @reach
+}
 
-  var timeline = copy start
-  tick = timeline.tick
-  previous = timeline.previous()
-  offset = timeline.measure(logged * tick, before * tick, predicted)
-  restored = timeline.place(offset, predicted) else return false
-  is_close = (restored - logged * tick).abs() <= timeline.reach * tick
-  is_in_order = if logged == before { restored == previous } else { restored > previous }
-  is_close and is_in_order and timeline.previous() == restored
+pub spec fn Timeline.placed(self, offset: Offset, predicted: Prediction) -> (Timeline, Time?) {
+  var next = self
+  time = next.place(offset, predicted)
+  (next, time)
+}
+
+// Returns the offset to store for the next strike, and the time at which that will restore it.
+pub fn Timeline.round(
+  edit self,
+  time: Time,
+  logged_before: Int,
+  predicted: Prediction,
+) -> (Offset, Time) {
+  proved require @is_close_to(logged_before)
+  proved require logged_before <= time < time_limit, time % @tick == 0
+  claim never panics
+  claim (old self).placed(result.0, predicted) == (self, some(result.1))
+
+  // Whatever was predicted, it's within the tolerance, and only tied if it was logged so.
+  claim @is_close_to(time), (result.1 - time).abs() <= @tolerance()
+  claim if time == logged_before { result.1 == old @previous() } else { result.1 > old @previous() }
+
+  offset = @measure(time, logged_before, predicted)
+  (offset, @place(offset, predicted) else panic("a measured offset is in range"))
 }
