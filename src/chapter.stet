@@ -1,11 +1,15 @@
 // A chapter is a run of phrases that's coded on its own, with nothing learned beforehand.
+part proofs/chapter
+
 import ./beat { Beat }
+import ./fidelity { keeps_strike }
 import ./habits { Habits }
-import ./performer { Performer, time_before }
-import ./phrase
+import ./performer { Performer, Stage, time_before }
+import ./phrase { Phrase, max_notes }
 import ./phrase_code { PhraseCode }
-import ./range_coder { Damaged, Decoder, Encoder }
+import ./range_coder { Damaged, Decoder, Encoder, Span }
 import ./search { Dancer }
+import ./strength
 import ./strikes { Strike, are_valid, are_whole_ticks, tick_of }
 import ./timeline { Precision }
 
@@ -18,6 +22,7 @@ type Writer {
   encoder: Encoder,
   has_beat: Bool = false,
   last_logged: Int = -1,  // the true time of the last strike
+  phrases: ProofOnly<List<Phrase>> = proof_only([]),
 }
 
 fn Writer.new(precision: Precision) -> Writer {
@@ -29,9 +34,12 @@ fn Writer.new(precision: Precision) -> Writer {
 fn Writer.after(self, strikes: [Strike], beat: Beat?) -> Writer {
   proved require @performer.may_describe(strikes, @last_logged)
   claim result.has_beat == (beat is not none)
+  claim result.follows(self, strikes)
 
   var next = copy self
-  next.code.put(edit next.encoder, next.performer.describe(strikes, beat, @last_logged))
+  described = next.performer.describe(strikes, beat, @last_logged)
+  next.code.put(edit next.encoder, described)
+  next.phrases = proof_only(@phrases + [described])
   next.last_logged = strikes[strikes.size - 1].time
   next.has_beat = beat is not none
   next
@@ -51,8 +59,12 @@ fn Writer.after_cheapest(self, strikes: [Strike], beats: [Beat]) -> Writer {
     result.encoder.spent() <= @after(strikes, beat).encoder.spent()
   }
 
+  claim result.follows(self, strikes)
+
   var best = @after(strikes, none)
   for beat in beats {
+    invariant best.follows(self, strikes)
+
     rival = @after(strikes, beat)
     if rival.encoder.spent() < best.encoder.spent() { best = rival }
   }
@@ -69,54 +81,117 @@ fn Writer.dancer(self) -> Dancer {
 
 pub fn encode(strikes: [Strike], precision: Precision) -> List<u8> {
   proved require are_valid(strikes, precision.places)
+  claim is_coding_of(result, strikes, precision)
 
   var writer = Writer.new(precision), bytes = List<u8>(), at = 0
   while at < strikes.size {
     invariant bytes == writer.encoder.drained()
-    invariant writer.last_logged == time_before(strikes, at, -1)
-    invariant writer.performer.timeline.is_close_to(writer.last_logged)
-    invariant writer.performer.timeline.tick == tick_of(precision.places)
+    invariant at <= strikes.size and writer.has_written(strikes[..at], precision)
 
     next = strikes[at..at + phrase.first_size(strikes[at..])]
+    spec before = writer
     writer = writer.after_cheapest(next, search.find_beats(next, writer.dancer()))
+    proof writes_on(before, writer, strikes[..at], next, precision)
+    prove strikes[..at] + next == strikes[..at + next.size]
     writer.encoder.drain(edit bytes)
     at += next.size
   }
 
   writer.encoder.finish(edit bytes)
+  proof has_coded(writer, bytes, strikes, precision)
   bytes
 }
 
 // A restored phrase, with the length of its last beat and what had been learned by its end.
 pub data Performance { strikes: [Strike], beat: Beat?, closing_period: Int?, habits: read Habits }
 
-pub fn Chapter.each_phrase(self, precision: Precision, visit: fn(Performance)) {
-  var performer = Performer.new(precision)
-  var code = PhraseCode.new(performer.timeline.step()), decoder = Decoder.new(@bytes)
-  var strikes = List<Strike>(), left = @strike_count
-  while left > 0 {
-    invariant performer.timeline.tick == tick_of(precision.places)
+// All that has been read and learned so far, and how many strikes are left.
+type Reader { performer: Performer, code: PhraseCode, decoder: Decoder, left: Size }
 
-    next = code.get(edit decoder)
-    if next.notes.size > left { fail Damaged {} }
-    left -= next.notes.size
-    strikes.clear()
-    closing_period = performer.perform(next, edit strikes)
-    visit(Performance { strikes, beat: next.beat, closing_period, habits: performer.habits })
+fn Reader.new(chapter: Chapter, precision: Precision) -> Reader {
+  claim if succeeds { result.performer.timeline.tick == tick_of(precision.places) }
+  claim if Span.first().holds(chapter.bytes) {
+    succeeds
+      and result.state() == state_after([], precision)
+      and result.decoder.bytes == chapter.bytes
+      and result.left == chapter.strike_count
   }
 
-  decoder.finish()
+  performer = Performer.new(precision)
+  code = PhraseCode.new(performer.timeline.step())
+  Reader { performer, code, decoder: Decoder.new(chapter.bytes), left: chapter.strike_count }
+}
+
+// Adds the next phrase's strikes to the list. Returns its beat, and the length of its last beat.
+fn Reader.read_phrase(edit self, edit strikes: List<Strike>) -> (Beat?, Int?) {
+  claim every next: Phrase {
+    state = (old self).state().after(next)
+    if (old @decoder).leads_to(state.span) and next.notes.size <= old @left {
+      succeeds
+        and @state() == state
+        and strikes == old strikes + (old self).state().strikes_in(next)
+        and @left == old @left - next.notes.size
+    }
+  }
+
+  next = @code.get(edit @decoder)
+  @left = Size.of(@left - next.notes.size) else fail Damaged {}
+  closing_period = @performer.perform(next, edit strikes)
+  (take next.beat, closing_period)
+}
+
+pub fn Chapter.each_phrase(self, precision: Precision, visit: fn(Performance)) {
+  var reader = Reader.new(self, precision), strikes = List<Strike>()
+  while reader.left > 0 {
+    strikes.clear()
+    (beat, closing_period) = reader.read_phrase(edit strikes)
+    visit(Performance { strikes, beat, closing_period, habits: reader.performer.habits })
+  }
+
+  reader.decoder.finish()
 }
 
 pub fn Chapter.decode(self, precision: Precision) -> List<Strike> {
   claim if succeeds { are_whole_ticks(result, precision.places) }
+  claim every phrases: List<Phrase> {
+    if @spells(phrases, precision) { succeeds and result == strikes_in(phrases, precision) }
+  }
 
-  var strikes = List<Strike>()
-  @each_phrase(precision, performance => {
+  var reader = Reader.new(self, precision), strikes = List<Strike>()
+  spec var count = 0
+  while reader.left > 0 {
+    invariant reader.performer.timeline.tick == tick_of(precision.places)
     invariant are_whole_ticks(strikes, precision.places)
+    invariant reader.decoder.bytes == @bytes
+    invariant every phrases: List<Phrase> {
+      if @spells(phrases, precision) {
+        0 <= count <= phrases.size
+          and reader.left == @strike_count - strikes.size
+          and reader.state() == state_after(phrases[..count], precision)
+          and strikes == strikes_in(phrases[..count], precision)
+      }
+    }
 
-    strikes.extend(performance.strikes)
-  })
+    prove every phrases: List<Phrase> {
+      if @spells(phrases, precision) and count < phrases.size {
+        @comes_next(phrases, count, precision)
+      }
+    } by {
+      next_is_spelled(self, phrases, count, precision)
+    }
 
+    _ = reader.read_phrase(edit strikes)
+    spec count += 1
+  }
+
+  prove every phrases: List<Phrase> {
+    if @spells(phrases, precision) and count < phrases.size {
+      @comes_next(phrases, count, precision)
+    }
+  } by {
+    next_is_spelled(self, phrases, count, precision)
+  }
+
+  reader.decoder.finish()
   strikes
 }

@@ -87,7 +87,7 @@ spec fn keeps_loudness_order(logged: [Strike], restored: [Strike]) -> Bool {
   }
 }
 
-spec fn keeps_strike(logged: [Strike], restored: [Strike], tolerance: Int, at: Int) -> Bool {
+pub spec fn keeps_strike(logged: [Strike], restored: [Strike], tolerance: Int, at: Int) -> Bool {
   if not (0 <= at < logged.size and at < restored.size) { return false }
   was = logged[at]
   now = restored[at]

@@ -1,0 +1,141 @@
+part of chapter
+
+// What the writer and the reader both know between two phrases.
+pub spec data State { performer: Performer, code: PhraseCode, span: Span }
+
+spec fn Writer.state(self) -> State {
+  State { performer: @performer, code: @code, span: @encoder.span() }
+}
+
+spec fn Reader.state(self) -> State {
+  State { performer: @performer, code: @code, span: @decoder.span() }
+}
+
+spec fn State.after(self, next: Phrase) -> State {
+  claim result.span.is_within(@span)
+
+  stage = @performer.played(next.notes, next.beat) else return State { ..self, span: Span.empty() }
+  (code, span) = @code.sent(@span, next)
+  State { performer: stage.performer, code, span }
+}
+
+spec fn State.strikes_in(self, next: Phrase) -> [Strike] {
+  stage = @performer.played(next.notes, next.beat) else return []
+  stage.strikes
+}
+
+spec fn state_after(phrases: [Phrase], precision: Precision) -> State {
+  decreases phrases.size
+  claim result.span.is_within(Span.first())
+
+  last = phrases.last() else {
+    performer = Performer.new(precision)
+    return State { performer, code: PhraseCode.new(performer.timeline.step()), span: Span.first() }
+  }
+
+  state_after(phrases[..phrases.size - 1], precision).after(last)
+}
+
+pub spec fn strikes_in(phrases: [Phrase], precision: Precision) -> [Strike] {
+  decreases phrases.size
+
+  last = phrases.last() else return []
+  earlier = phrases[..phrases.size - 1]
+  strikes_in(earlier, precision) + state_after(earlier, precision).strikes_in(last)
+}
+
+// Whether the chapter is just these phrases.
+pub spec fn Chapter.spells(self, phrases: [Phrase], precision: Precision) -> Bool {
+  state_after(phrases, precision).span.ends_in(@bytes)
+    and strikes_in(phrases, precision).size == @strike_count
+}
+
+// ## Writing
+
+pub spec fn is_rounding(logged: [Strike], restored: [Strike], tolerance: Int) -> Bool {
+  restored.size == logged.size and every at in 0..logged.size {
+    keeps_strike(logged, restored, tolerance, at)
+      and restored[at].strength == strength.from_level(strength.to_level(logged[at].strength))
+  }
+}
+
+pub spec fn Chapter.is_coding_of(self, logged: [Strike], precision: Precision) -> Bool {
+  any phrases: List<Phrase> {
+    @spells(phrases, precision)
+      and is_rounding(logged, strikes_in(phrases, precision), precision.tolerance)
+  }
+}
+
+spec fn is_coding_of(bytes: [u8], logged: [Strike], precision: Precision) -> Bool {
+  Chapter { strike_count: logged.size, bytes }.is_coding_of(logged, precision)
+}
+
+// Whether this is the writer that was `before`, with one more phrase for these strikes.
+spec fn Writer.follows(self, before: Writer, strikes: [Strike]) -> Bool {
+  @phrases.last() is some(last)
+    and @phrases == before.phrases + [last]
+    and @state() == before.state().after(last)
+    and @encoder.drained() == before.encoder.drained()
+    and @last_logged == time_before(strikes, strikes.size, before.last_logged)
+    and before.performer.played(last.notes, last.beat) is some(stage)
+    and before.performer.rounds(strikes, before.last_logged, stage)
+}
+
+spec fn Writer.has_written(self, logged: [Strike], precision: Precision) -> Bool {
+  stage = Stage { performer: @performer, pulse: none, strikes: strikes_in(@phrases, precision) }
+  @phrases.size <= logged.size
+    and @state() == state_after(@phrases, precision)
+    and @last_logged == time_before(logged, logged.size, -1)
+    and Performer.new(precision).rounds(logged, -1, stage)
+}
+
+proof fn writes_on(
+  before: Writer,
+  writer: Writer,
+  done: [Strike],
+  next: [Strike],
+  precision: Precision,
+) {
+  require before.has_written(done, precision), writer.follows(before, next)
+  claim writer.has_written(done + next, precision)
+}
+
+proof fn has_coded(writer: Writer, bytes: [u8], logged: [Strike], precision: Precision) {
+  require writer.has_written(logged, precision), writer.encoder.span().ends_in(bytes)
+  claim is_coding_of(bytes, logged, precision)
+
+  restored = strikes_in(writer.phrases, precision)
+  prove every at in 0..logged.size { keeps_strike(logged, restored, precision.tolerance, at) } by {
+    strength.rounding_is_finer_for_soft_taps(logged[at].strength)
+  }
+
+  prove Chapter { strike_count: logged.size, bytes }.spells(writer.phrases, precision)
+}
+
+// ## Reading
+
+proof fn earlier_phrases(phrases: [Phrase], count: Int, precision: Precision) {
+  require 0 <= count <= phrases.size
+  decreases phrases.size
+  claim state_after(phrases, precision).span
+    .is_within(state_after(phrases[..count], precision).span)
+  claim strikes_in(phrases[..count], precision).size <= strikes_in(phrases, precision).size
+
+  if count < phrases.size {
+    earlier_phrases(phrases[..phrases.size - 1], count, precision)
+  }
+}
+
+spec fn Chapter.comes_next(self, phrases: [Phrase], count: Int, precision: Precision) -> Bool {
+  require 0 <= count < phrases.size
+
+  state_after(phrases[..count], precision).after(phrases[count]).span.holds(@bytes)
+    and strikes_in(phrases[..count], precision).size + phrases[count].notes.size <= @strike_count
+}
+
+proof fn next_is_spelled(chapter: Chapter, phrases: [Phrase], count: Int, precision: Precision) {
+  require chapter.spells(phrases, precision), 0 <= count < phrases.size
+  claim chapter.comes_next(phrases, count, precision)
+
+  earlier_phrases(phrases, count + 1, precision)
+}
