@@ -7,7 +7,7 @@ import ./habits { Habits }
 import ./performer { Performer, Stage, time_before }
 import ./phrase { Phrase, max_notes }
 import ./phrase_code { PhraseCode }
-import ./range_coder { Damaged, Decoder, Encoder, Span }
+import ./range_coder { Damaged, Decoder, Encoder, Span, spent_ranks_by_bits }
 import ./search { Dancer }
 import ./strength
 import ./strikes { Strike, are_valid, are_whole_ticks, tick_of }
@@ -35,6 +35,7 @@ fn Writer.after(self, strikes: [Strike], beat: Beat?) -> Writer {
   proved require @performer.may_describe(strikes, @last_logged)
   claim result.has_beat == (beat is not none)
   claim result.follows(self, strikes)
+  claim result.phrases.last() == @state().described(strikes, beat, @last_logged)
 
   var next = copy self
   described = next.performer.describe(strikes, beat, @last_logged)
@@ -60,23 +61,67 @@ fn Writer.after_cheapest(self, strikes: [Strike], beats: [Beat]) -> Writer {
   }
 
   claim result.follows(self, strikes)
+  claim result.phrases.last() is some(chosen)
+    and @state().is_cheapest(chosen, strikes, @last_logged, beats)
 
   var best = @after(strikes, none)
-  for beat in beats {
+  for at, beat in beats {
     invariant best.follows(self, strikes)
+    invariant best.phrases.last() is some(chosen)
+      and @state().is_cheapest(chosen, strikes, @last_logged, beats[..at])
 
     rival = @after(strikes, beat)
+    proof spent_ranks_by_bits(rival.encoder, best.encoder)
     if rival.encoder.spent() < best.encoder.spent() { best = rival }
   }
 
   best
 }
 
-fn Writer.dancer(self) -> Dancer {
+fn Writer.dancer(self) -> Dancer { dancer_of(@performer, @code) }
+
+fn dancer_of(performer: Performer, code: PhraseCode) -> Dancer {
   // This is generous, since the search's own guesses at the beat are rough.
-  step = @performer.timeline.step()
-  spread = max(@code.timing.usual_departure() * step / 512, 10_000)
-  Dancer { habits: @performer.habits, spread, last_tempo: @code.rhythm.last_tempo }
+  step = performer.timeline.step()
+  spread = max(code.timing.usual_departure() * step / 512, 10_000)
+  Dancer { habits: performer.habits, spread, last_tempo: code.rhythm.last_tempo }
+}
+
+// The rule for a phrase: it's in free timing unless one of these beats takes fewer bits, and then
+// it's on the one that takes fewest.
+spec fn State.is_cheapest(
+  self,
+  chosen: Phrase,
+  logged: [Strike],
+  logged_before: Int,
+  beats: [Beat],
+) -> Bool {
+  free = @described(logged, none, logged_before) else return false
+  span = @after(chosen).span
+  chosen == @described(logged, chosen.beat, logged_before)
+    and (if chosen.beat is some(beat) {
+      beats.has(beat) and span.has_fewer_bits_than(@after(free).span)
+    })
+    and every beat in beats {
+      @described(logged, beat, logged_before) is some(rival)
+        and not @after(rival).span.has_fewer_bits_than(span)
+    }
+}
+
+// Whether each phrase was the cheapest, of free timing and all the beats that the search found.
+spec fn are_cheapest(phrases: [Phrase], logged: [Strike], precision: Precision) -> Bool {
+  decreases phrases.size
+
+  last = phrases.last() else return logged.is_empty()
+  start = logged.size - last.notes.size
+  if start < 0 { return false }
+  earlier = phrases[..phrases.size - 1]
+  state = state_after(earlier, precision)
+  own = logged[start..]
+  dancer = dancer_of(state.performer, state.code)
+  are_cheapest(earlier, logged[..start], precision)
+    and search.find_beats(own, dancer) returns _
+    and state.is_cheapest(last, own, time_before(logged, start, -1), search.find_beats(own, dancer))
 }
 
 pub fn encode(strikes: [Strike], precision: Precision) -> List<u8> {
@@ -87,6 +132,7 @@ pub fn encode(strikes: [Strike], precision: Precision) -> List<u8> {
   while at < strikes.size {
     invariant bytes == writer.encoder.drained()
     invariant at <= strikes.size and writer.has_written(strikes[..at], precision)
+    invariant are_cheapest(writer.phrases, strikes[..at], precision)
 
     next = strikes[at..at + phrase.first_size(strikes[at..])]
     spec before = writer

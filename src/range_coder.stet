@@ -205,10 +205,21 @@ fn LowEnd.release(edit self, carry: Int) {
   @held_count = 0
 }
 
-// Grows with each bit that's written. Of two encoders, the one with the smaller number has used
-// strictly fewer bits, counting fractions of a bit. It's exact, but it isn't itself a count of
-// bits.
+// Grows with each bit that's written. It isn't itself a count of bits.
 pub fn Encoder.spent(self) -> Int { (@end.shifts + 1) * (1 << 32) - @range }
+
+// Each bit halves the span, so the wider of two has used fewer, counting fractions of a bit.
+pub spec fn Span.has_fewer_bits_than(self, other: Span) -> Bool {
+  opaque
+  @range * pow256(other.shifts) > other.range * pow256(@shifts)
+}
+
+pub proof fn spent_ranks_by_bits(one: Encoder, other: Encoder) {
+  claim (one.spent() < other.spent()) == one.span().has_fewer_bits_than(other.span())
+
+  if one.end.shifts < other.end.shifts { a_byte_outweighs_any_range(one.span(), other.span()) }
+  if other.end.shifts < one.end.shifts { a_byte_outweighs_any_range(other.span(), one.span()) }
+}
 
 // Moves out the bytes that are final, so that the encoder is cheap to copy.
 pub fn Encoder.drain(edit self, edit out: List<u8>) {

@@ -52,6 +52,19 @@ pub spec fn Chapter.spells(self, phrases: [Phrase], precision: Precision) -> Boo
 
 // ## Writing
 
+// The phrase that these strikes would be, on this beat or in free timing.
+spec fn State.described(self, logged: [Strike], beat: Beat?, logged_before: Int) -> Phrase? {
+  if not (1 <= logged.size <= max_notes
+      and (beat?.spots.size else logged.size) == logged.size
+      and @performer.may_describe(logged, logged_before)) {
+    return none
+  }
+
+  var performer = @performer
+  described = performer.describe(logged, beat, logged_before)
+  described
+}
+
 pub spec fn is_rounding(logged: [Strike], restored: [Strike], tolerance: Int) -> Bool {
   restored.size == logged.size and every at in 0..logged.size {
     keeps_strike(logged, restored, tolerance, at)
@@ -63,6 +76,7 @@ pub spec fn Chapter.is_coding_of(self, logged: [Strike], precision: Precision) -
   any phrases: List<Phrase> {
     @spells(phrases, precision)
       and is_rounding(logged, strikes_in(phrases, precision), precision.tolerance)
+      and are_cheapest(phrases, logged, precision)
   }
 }
 
@@ -102,6 +116,7 @@ proof fn writes_on(
 
 proof fn has_coded(writer: Writer, bytes: [u8], logged: [Strike], precision: Precision) {
   require writer.has_written(logged, precision), writer.encoder.span().ends_in(bytes)
+  require are_cheapest(writer.phrases, logged, precision)
   claim is_coding_of(bytes, logged, precision)
 
   restored = strikes_in(writer.phrases, precision)

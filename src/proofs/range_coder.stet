@@ -29,3 +29,18 @@ proof fn carry_crosses(before: [u8], held: Int, count: Int) {
 
   if count > 1 { carry_crosses(before, held, count - 1) }
 }
+
+proof fn a_byte_outweighs_any_range(short: Span, long: Span) {
+  require 0 <= short.shifts < long.shifts, short.range >= top, 0 < long.range < 1 << 32
+  decreases long.shifts
+  claim short.range * pow256(long.shifts) > long.range * pow256(short.shifts)
+
+  if long.shifts > short.shifts + 1 {
+    a_byte_outweighs_any_range(short, Span { ..long, shifts: long.shifts - 1 })
+  }
+}
+
+pub proof fn fewer_bits_is_transitive(a: Span, b: Span, c: Span) {
+  about a.has_fewer_bits_than(b), b.has_fewer_bits_than(c)
+  claim if a.has_fewer_bits_than(b) and b.has_fewer_bits_than(c) { a.has_fewer_bits_than(c) }
+}
