@@ -199,6 +199,7 @@ pub fn Chapter.each_phrase(self, precision: Precision, visit: fn(Performance)) {
 
 pub fn Chapter.decode(self, precision: Precision) -> List<Strike> {
   claim if succeeds { are_whole_ticks(result, precision.places) }
+  claim if @is_readable(precision) { succeeds }
   claim every phrases: List<Phrase> {
     if @spells(phrases, precision) { succeeds and result == strikes_in(phrases, precision) }
   }

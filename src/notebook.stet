@@ -6,15 +6,18 @@
 //   a little-endian CRC-32 of all that
 //
 // Chapters are independent, so they're packed and restored on all cores.
+part proofs/notebook
+
 import crc
 import cursor
 import leb128
 import parallel
-import ./chapter { Chapter }
+import ./chapter { Chapter, is_rounding }
 import ./fidelity
 import ./phrase
 import ./range_coder { Damaged }
-import ./strikes { Log, Places, Strike, are_valid, are_whole_ticks, is_valid, tick_of, time_limit }
+import ./strength
+import ./strikes { Log, Places, Strike, are_whole_ticks, is_valid, tick_of, time_limit }
 import ./timeline { Precision, Tolerance }
 
 const magic = "TAP"
@@ -34,20 +37,32 @@ Foreign is Shown {
 
 pub data Notebook { precision: Precision, chapters: List<Chapter> }
 
+// Whether these bytes hold this log, with each phrase written in the cheapest way that was found.
+pub spec fn is_notebook_of(bytes: [u8], log: Log, tolerance: Tolerance) -> Bool {
+  any notebook: Notebook {
+    bytes == notebook.file()
+      and notebook.precision == Precision { places: log.places, tolerance }
+      and notebook.is_coding_of(log.strikes)
+  }
+}
+
 // People will delete their logs, so this restores what it has packed, and compares the two.
 pub fn pack(log: Log, tolerance: Tolerance, chapter_size: Size = usual_chapter_size) -> List<u8> {
   require is_well_formed(log), chapter_size >= 1
   proved require is_valid(log)
+  claim is_notebook_of(result, log, tolerance)
   claim restore(result) is some(back)
     and back.places == log.places
     and fidelity.keeps_promises(log.strikes, back.strikes, tolerance)
 
-  bytes = encode(log.strikes, Precision { places: log.places, tolerance }, chapter_size)
-  back = restore(bytes) else panic("a new notebook can't be read")
-  if back.places != log.places or not fidelity.is_faithful(log.strikes, back.strikes, tolerance) {
-    panic("a new notebook doesn't match its log")
-  }
+  bytes = encode(log, tolerance, chapter_size)
+  is_sound = restore(bytes) is some(back)
+    and back.places == log.places
+    and fidelity.is_faithful(log.strikes, back.strikes, tolerance)
 
+  // No valid log fails the check. It stays, in case the machine or the toolchain is at fault.
+  prove is_sound
+  if not is_sound { panic("a new notebook doesn't match its log") }
   bytes
 }
 
@@ -67,20 +82,35 @@ fn is_well_formed(log: Log) -> Bool {
   true
 }
 
-fn encode(strikes: [Strike], precision: Precision, chapter_size: Size) -> List<u8> {
-  proved require are_valid(strikes, precision.places)
+fn encode(log: Log, tolerance: Tolerance, chapter_size: Size) -> List<u8> {
+  proved require is_valid(log)
+  claim is_notebook_of(result, log, tolerance)
 
-  parts = split(strikes, precision.tolerance, chapter_size)
-  coded = parallel.map(parts, ((start, end)) => chapter.encode(strikes[start..end], precision))
+  precision = Precision { places: log.places, tolerance }
+  parts = split(log.strikes, tolerance, chapter_size)
+  coded = parallel.map(parts, ((start, end)) => chapter.encode(log.strikes[start..end], precision))
+  chapters = List.filled_by(parts.size, at => Chapter {
+    strike_count: parts[at].1 - parts[at].0,
+    bytes: coded[at],
+  })
+
+  notebook = Notebook { precision, chapters }
+  proof parts_are_chapters(notebook, log.strikes, parts)
+  notebook.to_bytes()
+}
+
+fn Notebook.to_bytes(self) -> List<u8> {
+  claim result == @file()
 
   var out = concat([magic, [version]])
-  for number in [precision.places, precision.tolerance, parts.size] {
-    leb128.put(edit out, u64(number))
-  }
+  leb128.put(edit out, u64(@precision.places))
+  leb128.put(edit out, u64(@precision.tolerance))
+  leb128.put(edit out, u64(@chapters.size))
+  for at, part in @chapters {
+    invariant out == magic.bytes + [version] + @heading() + @chapters[..at].flat_map(chapter_bytes)
 
-  for at, (start, end) in parts {
-    leb128.put(edit out, u64(end - start))
-    cursor.put_length_prefixed(edit out, coded[at])
+    leb128.put(edit out, u64(part.strike_count))
+    cursor.put_length_prefixed(edit out, part.bytes)
   }
 
   out.put_le32(crc.crc32(0, out))
@@ -90,8 +120,13 @@ fn encode(strikes: [Strike], precision: Precision, chapter_size: Size) -> List<u
 // Returns where each chapter starts and ends. One ends only between phrases, and at a gap that
 // rounding can't close.
 fn split(strikes: [Strike], tolerance: Tolerance, chapter_size: Size) -> List<(Size, Size)> {
+  claim are_parts(result, strikes, strikes.size, tolerance)
+
   var parts = List<(Size, Size)>(), start = 0, end = 0
   while end < strikes.size {
+    invariant 0 <= start <= end <= strikes.size, end < strikes.size or start == end
+    invariant are_parts(parts, strikes, start, tolerance), may_cut(strikes, start, tolerance)
+
     end += phrase.first_size(strikes[end..])
     if end == strikes.size
         or (end - start >= chapter_size
@@ -111,6 +146,9 @@ spec fn has_right_checksum(bytes: [u8]) -> Bool {
 
 pub fn open(bytes: [u8]) -> Notebook {
   claim if succeeds { has_right_checksum(bytes) }
+  claim every notebook: Notebook {
+    if bytes == notebook.file() { succeeds and result == notebook }
+  }
 
   after_magic = bytes.strip_prefix(magic) else fail Foreign.not_a_notebook
   if after_magic.size < 5 { fail Damaged {} }
@@ -121,10 +159,24 @@ pub fn open(bytes: [u8]) -> Notebook {
 }
 
 fn read_contents(bytes: [u8]) -> Notebook {
+  claim every notebook: Notebook {
+    if bytes == notebook.contents() { succeeds and result == notebook }
+  }
+
   var reader = cursor.new(bytes), chapters = List<Chapter>()
   places = Places.of(reader.varint_size()) else fail Damaged {}
   tolerance = Tolerance.of(reader.varint_size()) else fail Damaged {}
-  for _ in 0..reader.varint_size() {
+  count = reader.varint_size()
+  for at in 0..count {
+    invariant every notebook: Notebook {
+      if bytes == notebook.contents() {
+        Precision { places, tolerance } == notebook.precision
+          and count == notebook.chapters.size
+          and chapters == notebook.chapters[..at]
+          and reader.rest == notebook.chapters[at..].flat_map(chapter_bytes)
+      }
+    }
+
     strike_count = reader.varint_size()
     chapters.push(Chapter { strike_count, bytes: reader.length_prefixed() })
   }
@@ -137,11 +189,71 @@ pub fn unpack(bytes: [u8]) -> Log {
   claim if succeeds { are_whole_ticks(result.strikes, result.places) }
   claim if succeeds { has_right_checksum(bytes) }
 
-  notebook = open(bytes)
-  parts = parallel.map(notebook.chapters, part => part.decode(notebook.precision))
-  var log = Log { places: notebook.precision.places }
+  // Every notebook that `pack` could make is restored, and keeps the promises to its log.
+  claim every log: Log {
+    every tolerance: Tolerance {
+      if is_notebook_of(bytes, log, tolerance) {
+        succeeds
+          and result.places == log.places
+          and fidelity.keeps_promises(log.strikes, result.strikes, tolerance)
+      }
+    }
+  }
+
+  open(bytes).decode()
+}
+
+fn decode_each(chapters: [Chapter], precision: Precision) -> List<List<Strike>> {
+  claim if (every part in chapters { part.is_readable(precision) }) { succeeds }
+  claim if succeeds {
+    result.size == chapters.size and every at, part in chapters {
+      are_whole_ticks(result[at], precision.places) and every logged: List<Strike> {
+        if part.is_coding_of(logged, precision) {
+          is_rounding(logged, result[at], precision.tolerance)
+        }
+      }
+    }
+  }
+
+  parallel.map(chapters, part => part.decode(precision))
+}
+
+fn Notebook.decode(self) -> Log {
+  claim if succeeds {
+    result.places == @precision.places and are_whole_ticks(result.strikes, result.places)
+  }
+
+  claim every logged: List<Strike> {
+    if @is_coding_of(logged) {
+      succeeds and fidelity.keeps_promises(logged, result.strikes, @precision.tolerance)
+    }
+  }
+
+  prove every logged: List<Strike> {
+    if @is_coding_of(logged) {
+      every part in @chapters { part.is_readable(@precision) }
+    }
+  }
+
+  parts = decode_each(@chapters, @precision)
+  var log = Log { places: @precision.places }
   log.strikes.reserve(parts.sum(part => part.size))
-  for part in take parts {
+  for at, part in take parts {
+    invariant every logged: List<Strike> {
+      if @is_coding_of(logged) {
+        is_rounding(logged[..@start_of(at)], log.strikes, @precision.tolerance)
+      }
+    }
+
+    prove every logged: List<Strike> {
+      if @is_coding_of(logged) {
+        is_rounding(logged[..@start_of(at + 1)], log.strikes + part, @precision.tolerance)
+          and (log.strikes.is_empty() or log.strikes[log.strikes.size - 1].time < part[0].time)
+      }
+    } by {
+      chapter_joins(self, logged, at, log.strikes, part)
+    }
+
     if log.strikes.last() is some(last)
         and part.first() is some(first)
         and first.time <= last.time {
@@ -149,6 +261,14 @@ pub fn unpack(bytes: [u8]) -> Log {
     }
 
     log.strikes.extend(part)
+  }
+
+  prove every logged: List<Strike> {
+    if @is_coding_of(logged) {
+      fidelity.keeps_promises(logged, log.strikes, @precision.tolerance)
+    }
+  } by {
+    rounding_keeps_promises(logged, log.strikes, @precision.tolerance)
   }
 
   log

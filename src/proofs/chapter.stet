@@ -50,6 +50,10 @@ pub spec fn Chapter.spells(self, phrases: [Phrase], precision: Precision) -> Boo
     and strikes_in(phrases, precision).size == @strike_count
 }
 
+pub spec fn Chapter.is_readable(self, precision: Precision) -> Bool {
+  any phrases: List<Phrase> { @spells(phrases, precision) }
+}
+
 // ## Writing
 
 // The phrase that these strikes would be, on this beat or in free timing.
