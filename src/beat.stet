@@ -88,8 +88,10 @@ pub fn Beat.leads(self, at: Size) -> Bool { at == 0 or @spots[at] != @spots[at -
 // than once. A rest is a whole beat that isn't struck.
 pub data Figure { division: Division = :whole, struck: u8 = 0, crowded: u8 = 0 }
 
-pub fn Figure.is_struck(self, slot: Int) -> Bool { ((@struck >> slot) & 1) == 1 }
-pub fn Figure.is_crowded(self, slot: Int) -> Bool { ((@crowded >> slot) & 1) == 1 }
+type Bit = Int where 0 <= it < 8
+
+pub fn Figure.is_struck(self, slot: Bit) -> Bool { ((@struck >> slot) & 1) == 1 }
+pub fn Figure.is_crowded(self, slot: Bit) -> Bool { ((@crowded >> slot) & 1) == 1 }
 
 pub fn Beat.figures(self) -> List<Figure> {
   claim never panics
@@ -97,8 +99,6 @@ pub fn Beat.figures(self) -> List<Figure> {
   claim every at in 0..result.size { result[at].is_possible() } by {
     figure_is_possible(result, @spots, at)
   }
-
-  claim result[0].struck != 0 by { prove result[0].is_struck(@spots[0].slot) }
 
   proof all_in_order(@spots)
   figures_of(@spots)

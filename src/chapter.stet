@@ -198,6 +198,8 @@ pub fn Chapter.each_phrase(self, precision: Precision, visit: fn(Performance)) {
 }
 
 pub fn Chapter.decode(self, precision: Precision) -> List<Strike> {
+  claim never panics
+  claim terminates
   claim if succeeds { are_whole_ticks(result, precision.places) }
   claim if @is_readable(precision) { succeeds }
   claim every phrases: List<Phrase> {

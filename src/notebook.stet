@@ -145,6 +145,7 @@ spec fn has_right_checksum(bytes: [u8]) -> Bool {
 }
 
 pub fn open(bytes: [u8]) -> Notebook {
+  claim never panics
   claim if succeeds { has_right_checksum(bytes) }
   claim every notebook: Notebook {
     if bytes == notebook.file() { succeeds and result == notebook }

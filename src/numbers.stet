@@ -52,6 +52,7 @@ pub fn NumberCode.put(edit self, edit encoder: Encoder, number: Magnitude, noise
 }
 
 pub fn NumberCode.get(edit self, edit decoder: Decoder, noise: Width = 0) -> Magnitude {
+  claim never panics
   claim every number: Magnitude {
     whole = (old self).sent((old decoder).span(), number, noise)
     if (old decoder).leads_to(whole.1) {
@@ -61,6 +62,7 @@ pub fn NumberCode.get(edit self, edit decoder: Decoder, noise: Width = 0) -> Mag
 
   var width = 0
   loop {
+    invariant 0 <= width <= max_width - noise
     invariant every number: Magnitude {
       whole = (old self).sent((old decoder).span(), number, noise)
       if (old decoder).leads_to(whole.1) {
@@ -76,7 +78,7 @@ pub fn NumberCode.get(edit self, edit decoder: Decoder, noise: Width = 0) -> Mag
 
   var known = min(width, 1), left = max(width - 1, 0)
   while width < learned_widths and left > 0 and width - left <= learned_bits {
-    invariant 0 <= left <= max(width - 1, 0)
+    invariant 0 <= left <= max(width - 1, 0), 0 <= known < 1 << (width - left)
     invariant every number: Magnitude {
       whole = (old self).sent((old decoder).span(), number, noise)
       if (old decoder).leads_to(whole.1) {

@@ -22,7 +22,12 @@ pub type PhraseCode {
 }
 
 // `step` is the timeline's, in microseconds.
-pub fn PhraseCode.new(step: Int) -> PhraseCode { PhraseCode { timing: TimingCode.new(step) } }
+pub fn PhraseCode.new(step: Int) -> PhraseCode {
+  require step >= 1
+  claim never panics
+
+  PhraseCode { timing: TimingCode.new(step) }
+}
 
 pub fn PhraseCode.put(edit self, edit encoder: Encoder, phrase: Phrase) {
   spec whole = (old self).sent((old encoder).span(), phrase)
@@ -48,6 +53,7 @@ pub fn PhraseCode.put(edit self, edit encoder: Encoder, phrase: Phrase) {
 }
 
 pub fn PhraseCode.get(edit self, edit decoder: Decoder) -> Phrase {
+  claim never panics
   claim every phrase: Phrase {
     whole = (old self).sent((old decoder).span(), phrase)
     if (old decoder).leads_to(whole.1) {
@@ -90,6 +96,9 @@ const no_echoes: Echoes = [none; 2 * max_cycle * max_slots]
 type Cue { role: Role, stress: Stress, echo: Size }
 
 inline fn cue_for(beat: Beat?, at: Size) -> Cue {
+  require at < (beat?.spots.size else max_notes)
+  claim never panics
+
   known = beat
     else return Cue { role: if at == 0 { :opening } else { :free }, stress: :unknown, echo: 0 }
 

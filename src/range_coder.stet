@@ -249,11 +249,14 @@ pub fn Encoder.finish(self, edit out: List<u8>) {
   out.extend(end.bytes)
 }
 
+// `code` is how far the input is above the low end of the span.
 pub type Decoder { pub readonly bytes: [u8], at: Size, code: Int, range: Int }
-  claim 4 <= @at <= @bytes.size, top <= @range < 1 << 32
+  claim 4 <= @at <= @bytes.size, top <= @range < 1 << 32, 0 <= @code < @range
 
-pub spec fn Decoder.span(self) -> Span {
-  Span { low: big_endian(@bytes[..@at]) - @code, range: @range, shifts: @at - 4 }
+pub spec fn Decoder.span(self) -> Span { @span_with(@code, @range) }
+
+spec fn Decoder.span_with(self, code: Int, range: Int) -> Span {
+  Span { low: big_endian(@bytes[..@at]) - code, range, shifts: @at - 4 }
 }
 
 // Whether the input is that of an encoder which went on to this span.
@@ -270,6 +273,7 @@ pub fn Decoder.new(bytes: [u8]) -> Decoder {
 }
 
 pub inline fn Decoder.get(edit self, edit chance: Chance) -> Bool {
+  claim never panics
   claim every bit: Bool {
     next = (old self).span().after(old chance, bit)
     if (old self).leads_to(next) {
@@ -279,22 +283,24 @@ pub inline fn Decoder.get(edit self, edit chance: Chance) -> Bool {
 
   split = (@range >> 16) * chance.of_one
   bit = @code < split
-  @code -= if bit { 0 } else { split }
+  var code = @code - if bit { 0 } else { split }
   var range = if bit { split } else { @range - split }
   chance = chance.after(bit)
   while range < top {
-    invariant range >= 1 << 13
-    invariant Span { ..@span(), range }.refined().refined()
+    invariant 1 << 13 <= range, 0 <= code < range
+    invariant @span_with(code, range).refined().refined()
       == (old self).span().after(old chance, bit)
 
-    @shift(edit range)
+    @shift(edit code, edit range)
   }
 
-  @range = range
+  (@code, @range) = (code, range)
   bit
 }
 
 pub fn Decoder.get_plain(edit self, count: Width) -> Int {
+  claim never panics
+  claim if succeeds { 0 <= result < 1 << count }
   claim every sent: Magnitude {
     next = (old self).span().after_plain(sent, count)
     if (old self).leads_to(next) {
@@ -304,6 +310,7 @@ pub fn Decoder.get_plain(edit self, count: Width) -> Int {
 
   var number = 0
   for done in 0..count {
+    invariant 0 <= number < 1 << done
     invariant every sent: Magnitude {
       next = (old self).span().after_plain(sent, count)
       if (old self).leads_to(next) {
@@ -314,19 +321,19 @@ pub fn Decoder.get_plain(edit self, count: Width) -> Int {
 
     var range = @range >> 1
     bit = Int(@code >= range)
-    @code -= range * bit
-    if @code >= range { fail Damaged {} }  // Halving an odd range leaves one code unused.
+    var code = @code - range * bit
+    if code >= range { fail Damaged {} }  // Halving an odd range leaves one code unused.
     number = 2 * number + bit
-    if range < top { @shift(edit range) }
-    @range = range
+    if range < top { @shift(edit code, edit range) }
+    (@code, @range) = (code, range)
   }
 
   number
 }
 
-inline fn Decoder.shift(edit self, edit range: Int) {
+inline fn Decoder.shift(edit self, edit code: Int, edit range: Int) {
   byte = @bytes.get(@at) else fail Damaged {}
-  @code = (@code << 8) | Int(byte)
+  code = (code << 8) | Int(byte)
   range <<= 8
   @at += 1
 }

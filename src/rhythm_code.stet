@@ -79,6 +79,7 @@ pub fn RhythmCode.put(edit self, edit encoder: Encoder, beat: Beat) {
 }
 
 pub fn RhythmCode.get(edit self, edit decoder: Decoder) -> Beat {
+  claim never panics
   claim every beat: Beat {
     whole = (old self).sent((old decoder).span(), beat)
     if beat.spots.size <= max_notes and (old decoder).leads_to(whole.1) {
@@ -115,11 +116,15 @@ pub fn RhythmCode.get(edit self, edit decoder: Decoder) -> Beat {
     figures.push(figure)
   }
 
-  if figures[0].struck == 0 { fail Damaged {} }
-  Beat { tempo: @last_tempo, drift, cycle, spots: @get_spots(edit decoder, figures) }
+  spots = @get_spots(edit decoder, figures)
+  if spots.first()?.beat != 0 { fail Damaged {} }
+  Beat { tempo: @last_tempo, drift, cycle, spots }
 }
 
 fn RhythmCode.get_spots(edit self, edit decoder: Decoder, figures: [Figure]) -> List<Spot> {
+  require figures.size <= 1 << 16
+  claim never panics
+  claim if succeeds { are_neighbors_in_order(result) }
   claim every sent: List<Spot> {
     whole = (old self).crowds_sent((old decoder).span(), sent, 0)
     if are_spots_of(sent, figures) and (old decoder).leads_to(whole.1) {
@@ -192,6 +197,7 @@ fn RhythmCode.put_figure(edit self, edit encoder: Encoder, figure: Figure, last:
 }
 
 fn RhythmCode.get_figure(edit self, edit decoder: Decoder, last: Division) -> Figure {
+  claim never panics
   claim every sent: Figure {
     whole = (old self).figure_sent((old decoder).span(), sent, last, 0)
     if sent.is_possible() and (old decoder).leads_to(whole.1) {

@@ -47,6 +47,7 @@ pub fn TouchCode.put(edit self, edit encoder: Encoder, touch: Touch, stress: Str
 }
 
 pub fn TouchCode.get(edit self, edit decoder: Decoder, stress: Stress, echo: Echo?) -> Touch {
+  claim never panics
   claim every touch: Touch {
     whole = (old self).sent((old decoder).span(), touch, stress, echo)
     if (old decoder).leads_to(whole.1) {
