@@ -32,7 +32,10 @@ fn Writer.new(precision: Precision) -> Writer {
 
 // Returns this writer as it would be after one more phrase.
 fn Writer.after(self, strikes: [Strike], beat: Beat?) -> Writer {
+  require 1 <= strikes.size <= max_notes, (beat?.spots.size else strikes.size) == strikes.size
   proved require @performer.may_describe(strikes, @last_logged)
+  claim never panics except [range_coder.LowEnd.shift]  // Its counts can overflow, at 2^63 bytes.
+  claim terminates
   claim result.has_beat == (beat is not none)
   claim result.follows(self, strikes)
   claim result.phrases.last() == @state().described(strikes, beat, @last_logged)

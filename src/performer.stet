@@ -4,7 +4,7 @@ part proofs/performer
 
 import ./beat { Beat, period_of }
 import ./habits { Habits }
-import ./phrase { Note, Phrase, max_notes }
+import ./phrase { Note, Phrase, have_codes, max_notes }
 import ./pulse { Pulse }
 import ./range_coder { Damaged }
 import ./strength
@@ -28,7 +28,7 @@ pub fn Performer.describe(
   require 1 <= strikes.size <= max_notes, (beat?.spots.size else strikes.size) == strikes.size
   proved require @may_describe(strikes, logged_before)
   claim never panics
-  claim result.beat == beat, result.notes.size == strikes.size
+  claim result.beat == beat, result.notes.size == strikes.size, have_codes(result.notes, beat)
 
   // Performing the phrase leads to this same state, and restores every strike.
   claim (old self).played(result.notes, beat) is some(stage)
@@ -38,7 +38,9 @@ pub fn Performer.describe(
   var notes = List<Note>(), pulse: Pulse? = none, last_logged = logged_before
   notes.reserve(strikes.size)
   for at, strike in strikes {
-    invariant notes.size == at, last_logged == time_before(strikes, at, logged_before)
+    invariant have_codes(notes, beat),
+      notes.size == at,
+      last_logged == time_before(strikes, at, logged_before)
     invariant is_possible(pulse, beat, at - 1, at), @timeline.is_close_to(last_logged)
     invariant (old self).played(notes, beat) is some(stage)
       and stage.performer == self

@@ -16,6 +16,14 @@ pub data Note { foot: Foot, level: Level, offset: Offset }
 pub data Phrase { notes: List<Note>, beat: Beat? }
   where 1 <= notes.size <= max_notes and (beat?.spots.size else notes.size) == notes.size
 
+pub spec fn have_codes(notes: [Note], beat: Beat?) -> Bool {
+  every at, note in notes {
+    note.offset.has_code(
+      may_be_early: beat is some(known) and 0 < at < known.spots.size and known.leads(at)
+    )
+  }
+}
+
 // How many of these strikes are in their first phrase. A run that's too long for one is cut at the
 // widest gap in the later half of what would fit.
 pub fn first_size(strikes: [Strike]) -> Size {

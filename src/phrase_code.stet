@@ -7,7 +7,7 @@ part proofs/phrase_code
 
 import ./beat { Beat, max_cycle, max_slots }
 import ./numbers { NumberCode }
-import ./phrase { Note, Phrase, max_notes }
+import ./phrase { Note, Phrase, have_codes, max_notes }
 import ./range_coder { Chance, Damaged, Decoder, Encoder, Span }
 import ./rhythm_code { RhythmCode }
 import ./timing_code { Role, TimingCode }
@@ -30,6 +30,7 @@ pub fn PhraseCode.new(step: Int) -> PhraseCode {
 }
 
 pub fn PhraseCode.put(edit self, edit encoder: Encoder, phrase: Phrase) {
+  proved require have_codes(phrase.notes, phrase.beat)
   spec whole = (old self).sent((old encoder).span(), phrase)
   claim (self, encoder.span()) == whole
 

@@ -205,8 +205,8 @@ fn LowEnd.release(edit self, carry: Int) {
   @held_count = 0
 }
 
-// Grows with each bit that's written. It isn't itself a count of bits.
-pub fn Encoder.spent(self) -> Int { (@end.shifts + 1) * (1 << 32) - @range }
+// Grows with each bit that's written, so it ranks encoders. It isn't itself a count of bits.
+pub fn Encoder.spent(self) -> (Int, Int) { (@end.shifts, -@range) }
 
 // Each bit halves the span, so the wider of two has used fewer, counting fractions of a bit.
 pub spec fn Span.has_fewer_bits_than(self, other: Span) -> Bool {

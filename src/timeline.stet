@@ -14,6 +14,12 @@ pub data Precision { places: Places, tolerance: Tolerance }
 // A strike is at exactly the time of the one before, or some steps from where it was predicted.
 pub type Offset = tied | steps(Int)
 
+// Whether it's small enough to be written. Only a departure from the beat may be negative.
+pub spec fn Offset.has_code(self, may_be_early: Bool) -> Bool {
+  :steps(steps) = self else return true
+  steps.abs() < 1 << 60 and (steps >= 0 or may_be_early)
+}
+
 pub type Prediction = Int where -time_limit <= it <= 3 * time_limit
 
 pub type Timeline {
@@ -94,6 +100,7 @@ pub fn Timeline.round(
   proved require logged_before <= time < time_limit, time % @tick == 0
   claim never panics
   claim (old self).placed(result.0, predicted) == (self, some(result.1))
+  claim result.0.has_code(may_be_early: predicted != old @previous())
 
   // Whatever was predicted, it's within the tolerance, and only tied if it was logged so.
   claim @is_close_to(time), (result.1 - time).abs() <= @tolerance()

@@ -51,6 +51,7 @@ pub fn TimingCode.new(step: Int) -> TimingCode {
 pub fn TimingCode.usual_departure(self) -> Int { @spread }
 
 pub fn TimingCode.put(edit self, edit encoder: Encoder, offset: Offset, role: Role) {
+  proved require offset.has_code(may_be_early: role == :leading)
   claim (self, encoder.span()) == (old self).sent((old encoder).span(), offset, role)
 
   encoder.put(edit @is_tied[Int(role)], offset is :tied)

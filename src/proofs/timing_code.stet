@@ -9,7 +9,7 @@ pub spec fn TimingCode.sent(self, span: Span, offset: Offset, role: Role) -> (Ti
   var next = self, so_far = span.after(@is_tied[Int(role)], offset is :tied)
   next.is_tied[Int(role)] = @is_tied[Int(role)].after(offset is :tied)
   :steps(steps) = offset else return (next, so_far)
-  if steps.abs() >= 1 << 60 or (steps < 0 and role != :leading) { return (next, Span.empty()) }
+  if not offset.has_code(may_be_early: role == :leading) { return (next, Span.empty()) }
   match role {
     :opening => (next.pause, so_far) = @pause.sent(so_far, steps, @gap_noise)
     :trailing => (next.flam, so_far) = @flam.sent(so_far, steps, @gap_noise)
