@@ -56,3 +56,13 @@ pub fn Habits.learn(edit self, spot: Spot, foot: Foot, lateness: Int, period: In
     @slots[Int(spot.division)][spot.slot].learn(own_lateness, max_shift)
   }
 }
+
+// The saved notebooks don't reach these limits, but they're part of the format too.
+test "a slot moves by at most a fourteenth of the beat, and a foot by 50 ms" {
+  sign = each(-1, 1)
+  var habits = Habits.new()
+  spot = Spot { beat: 0, division: :eighths, slot: 1 }
+  for _ in 0..200 { habits.learn(spot, :left, sign * 250_000, 2_000_000) }
+  expect habits.position(:eighths, 1) == 32_768 + sign * 4_681
+  expect habits.lean(:left) == sign * 50_000
+}

@@ -61,3 +61,11 @@ test "one stumble barely moves it" {
   _ = pulse.hear(1_000_000)
   expect pulse.start < 15_000 and pulse.period < 502_000
 }
+
+// The saved notebooks don't reach these limits, but they're part of the format too.
+test "a beat's length stops at 150 ms and at 2 s" {
+  (lateness, limit) = each((-1_000_000, 150_000), (1_000_000, 2_000_000))
+  var pulse = Pulse.new(0, 0, 500_000, :rubato)
+  for _ in 0..100 { _ = pulse.hear(lateness) }
+  expect pulse.period == limit
+}

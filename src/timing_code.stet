@@ -110,3 +110,12 @@ fn size_class(number: Int) -> Int {
   dropped = max(u64(number).bit_width() - 2, 0)
   2 * dropped + (number >> dropped)
 }
+
+// The saved notebooks don't reach these limits, but they're part of the format too.
+test "gaps are learned to 4 ms, and a departure counts for at most 2^20 steps" {
+  expect TimingCode.new(4_000).gap_noise == 1 and TimingCode.new(4_001).gap_noise == 0
+
+  var code = TimingCode.new(1)
+  for _ in 0..1000 { code.learn(1 << 40, :leading) }
+  expect code.spread == (1 << 30) - 31
+}
