@@ -19,12 +19,7 @@ pub fn Performer.new(precision: Precision) -> Performer {
 
 // With no beat, the strikes are described in free timing. `logged_before` is the true time of the
 // last strike that was described, or -1 if there was none.
-pub fn Performer.describe(
-  edit self,
-  strikes: [Strike],
-  beat: Beat?,
-  logged_before: Int = -1,
-) -> Phrase {
+pub fn Performer.describe(edit self, strikes: [Strike], beat: Beat?, logged_before: Int) -> Phrase {
   require 1 <= strikes.size <= max_notes, (beat?.spots.size else strikes.size) == strikes.size
   proved require @may_describe(strikes, logged_before)
   claim never panics
