@@ -1,4 +1,7 @@
+import random
+import ./beat { Division, division_count }
 import ./practice { time_step, time_step_spots }
+import ./strikes { time_limit }
 
 fn best_beat(strikes: [Strike]) -> Beat {
   find_beats(strikes, Dancer { habits: Habits.new(), spread: 16_000, last_tempo: 92 })[0]
@@ -26,4 +29,46 @@ test "a phrase that opens off the beat is found" {
 
 test "strikes that are all at once get a beat, however useless" {
   expect best_beat(List.filled(50, Strike { time: 7, foot: :left, strength: 1 })).spots.size == 50
+}
+
+// The search is the one part of packing that isn't proved to return, so it gets phrases of every
+// length, whose gaps are drawn from a few sizes so that they repeat as a dancer's do.
+type Gap = Int where 0 <= it <= 1_500_000
+type PhraseSize = Int where 1 <= it <= 192
+type Spread = Int where 10_000 <= it <= 1 << 43
+
+fn expect_usable_beats(gaps: [Int], start: Int, dancer: Dancer) {
+  var time = start, strikes = List<Strike>()
+  for at, gap in gaps {
+    time += gap
+    strikes.push(Strike { time, foot: :left, strength: u16.wrap(at * gap) })
+  }
+
+  beats = find_beats(strikes, dancer)
+  expect beats.is_empty() == (strikes.size < 4)
+  expect beats.all(beat => beat.spots.size == strikes.size)
+}
+
+test "any phrase gets beats that have a spot for each strike" (
+  sizes: [Gap; 3],
+  count: PhraseSize,
+  seed: Int,
+  spread: Spread,
+  last_tempo: Tempo,
+) {
+  var rng = random.new(seed), habits = Habits.new()
+  for _ in 0..rng.below(60) {
+    division = Division.all[rng.below(division_count)]
+    spot = Spot { beat: 0, division, slot: u8(rng.below(division.slots)) }
+    habits.learn(spot, :left, rng.below(500_001) - 250_000, 150_000)
+  }
+
+  gaps = List.filled_by(count, _ => sizes[rng.below(3)])
+  expect_usable_beats(gaps, 0, Dancer { habits, spread, last_tempo })
+}
+
+test "so do the longest and the densest phrases, at either end of time" {
+  gaps = List.filled(192, each(0, 1, 1_500_000))
+  dancer = Dancer { habits: Habits.new(), spread: each(10_000, 1 << 43), last_tempo: each(0, 203) }
+  expect_usable_beats(gaps, each(0, time_limit - 300_000_000), dancer)
 }
