@@ -115,7 +115,10 @@ fn print_log(log: Log) {
 
 fn restore(from: Path?) {
   claim if succeeds {
-    any notebook.unpack(_) returned log { io.printed() == text_of(log.strikes, log.places) }
+    any notebook.unpack(unpacked) returned log {
+      io.printed() == text_of(log.strikes, log.places)
+        and any io.Reader.read_all(_, _) returned input { input == unpacked }
+    }
   }
 
   bytes = io.reader_or_stdin(from).read_all()
