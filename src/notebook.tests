@@ -93,6 +93,13 @@ test "any changed byte, and any cut, is refused" {
   }
 }
 
+test "chapters that are swapped or repeated are refused, even with a right checksum" {
+  book = open(sample_bytes)
+  order: List<Int> = each([1, 0], [0, 0], [0, 1, 1])
+  bytes = Notebook { ..book, chapters: order.map(at => book.chapters[at]) }.to_bytes()
+  expect unpack(bytes) fails Damaged {}
+}
+
 test "other files are told from damaged ones" {
   expect open("1.5,L,3\n") fails :not_a_notebook
   expect open("TAP9....") fails :unknown_version
