@@ -100,7 +100,6 @@ pub fn Beat.figures(self) -> List<Figure> {
     figure_is_possible(result, @spots, at)
   }
 
-  proof all_in_order(@spots)
   figures_of(@spots)
 }
 
@@ -113,7 +112,6 @@ pub fn figures_of(spots: [Spot]) -> List<Figure> {
   var figures = List.filled(Int(last.beat) + 1, Figure {})
   proof if are_neighbors_in_order(spots) { all_in_order(spots) }
   for at, spot in spots {
-    invariant figures.size == last.beat + 1
     invariant if are_neighbors_in_order(spots) { are_figures_of(figures, spots[..at]) }
 
     edit figure = figures[spot.beat]

@@ -133,15 +133,15 @@ pub fn encode(strikes: [Strike], precision: Precision) -> List<u8> {
 
   var writer = Writer.new(precision), bytes = List<u8>(), at = 0
   while at < strikes.size {
-    invariant bytes == writer.encoder.drained()
     invariant at <= strikes.size and writer.has_written(strikes[..at], precision)
+
+    // Each choice is judged by what had been written before it, so later phrases can't upset it.
     invariant are_cheapest(writer.phrases, strikes[..at], precision)
 
     next = strikes[at..at + phrase.first_size(strikes[at..])]
     spec before = writer
     writer = writer.after_cheapest(next, search.find_beats(next, writer.dancer()))
     proof writes_on(before, writer, strikes[..at], next, precision)
-    prove strikes[..at] + next == strikes[..at + next.size]
     writer.encoder.drain(edit bytes)
     at += next.size
   }

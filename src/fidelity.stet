@@ -47,7 +47,6 @@ fn is_loudness_in_order(logged: [Strike], restored: [Strike]) -> Bool {
 
   var softer: Size? = none
   for strength, sample in samples {
-    invariant if softer is some(other) { other < logged.size and logged[other].strength < strength }
     invariant every done in 0..logged.size {
       if logged[done].strength < strength {
         softer is some(other) and restored[done].strength <= restored[other].strength

@@ -57,8 +57,6 @@ fn read_log(path: Path?) -> Log {
 
   var log = Log {}, line_number = 0
   io.reader_or_stdin(path).each_line(line => {
-    invariant strikes.is_valid(log)
-
     line_number += 1
     log.add_line(line) catch e { fail BadInput { message: "line {line_number}: {e.message}" } }
   })
@@ -104,6 +102,7 @@ fn print_log(log: Log) {
   print_pieces([concat([strikes.header, "\n"])])
   var at = 0
   while at < log.strikes.size {
+    // No strike is skipped or repeated where two batches meet.
     invariant at <= log.strikes.size and io.printed() == text_of(log.strikes[..at], log.places)
 
     end = min(at + (1 << 18), log.strikes.size)

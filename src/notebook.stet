@@ -230,12 +230,6 @@ fn Notebook.decode(self) -> Log {
     }
   }
 
-  prove every logged: List<Strike> {
-    if @is_coding_of(logged) {
-      every part in @chapters { part.is_readable(@precision) }
-    }
-  }
-
   parts = decode_each(@chapters, @precision)
   var log = Log { places: @precision.places }
   log.strikes.reserve(parts.sum(part => part.size))

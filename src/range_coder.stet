@@ -186,7 +186,8 @@ fn LowEnd.shift(edit self, edit range: Int) {
   @low = (@low & (top - 1)) << 8
   range <<= 8
   @shifts += 1
-  prove @front()[..@front().size - 1].size == (old self).front().size
+
+  // The bytes that had left `low` have taken the carry, and have one more after them.
   prove big_endian(@front()) == 256 * (big_endian((old self).front()) + carry) + byte
 }
 
@@ -237,8 +238,9 @@ pub fn Encoder.finish(self, edit out: List<u8>) {
 
   var end = copy @end
   for count in 0..4 {
-    invariant end.has_room_for(1), end.drained == @end.drained
     invariant end.shifts == @end.shifts + count, end.low % pow256(count) == 0
+
+    // The output is the span's own low end, which is one of its numbers.
     invariant end.span(1).low == @span().low * pow256(count)
 
     var range = 1

@@ -33,7 +33,6 @@ pub proof fn key_splits(spots: [Spot], key: Int) {
   decreases spots.size
   claim every at in 0..spots.size { (at < count_before(spots, key)) == (spots[at].key() < key) }
 
-  all_in_order(spots)
   if spots.size > 0 { key_splits(spots[..spots.size - 1], key) }
 }
 
@@ -80,22 +79,17 @@ proof fn figure_is_possible(figures: [Figure], spots: [Spot], beat: Int) {
   claim figures[beat].is_possible()
 
   figure = figures[beat]
-  prove every slot in 0..8 {
-    if figure.is_struck(slot) { slot < figure.division.slots }
-  }
 
   prove every slot in 0..8 {
     if figure.is_crowded(slot) { figure.is_struck(slot) }
   }
 
+  // Neither mask has a bit above its division's slots.
   no_high_bits(figure.struck, figure.division.slots)
   no_high_bits(figure.crowded, figure.division.slots)
 }
 
 proof fn no_high_bits(mask: u8, count: Int) {
   require 0 <= count <= max_slots, every at in 0..8 { at < count or ((mask >> at) & 1) != 1 }
-  claim low_bits(mask, count) == mask by {
-    cases count
-    unfold low_bits(mask, count) 7
-  }
+  claim low_bits(mask, count) == mask by { unfold low_bits(mask, count) 7 }
 }

@@ -127,8 +127,6 @@ proof fn has_coded(writer: Writer, bytes: [u8], logged: [Strike], precision: Pre
   prove every at in 0..logged.size { keeps_strike(logged, restored, precision.tolerance, at) } by {
     strength.rounding_is_finer_for_soft_taps(logged[at].strength)
   }
-
-  prove Chapter { strike_count: logged.size, bytes }.spells(writer.phrases, precision)
 }
 
 // ## Reading

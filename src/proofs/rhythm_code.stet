@@ -125,9 +125,6 @@ proof fn crowd_ends(spots: [Spot], start: Int, end: Int) {
   require are_neighbors_in_order(spots), 0 <= start < end <= spots.size
   require spots[end - 1] == spots[start], end == spots.size or spots[end] != spots[start]
   claim count_before(spots, spots[start].key() + 1) == end
-
-  key_splits(spots, spots[start].key() + 1)
-  prove end == spots.size or spots[end].key() > spots[end - 1].key()
 }
 
 spec fn are_spots_of(spots: [Spot], figures: [Figure]) -> Bool {

@@ -41,8 +41,11 @@ def wild(seed, places, count, time=1_772_388_000, scale=1):
 
 
 def long():
-    """A drill that's so even that a whole chapter of it takes little room, between two wild parts."""
-    drill = [f"{1_800_000_000 + i // 192 * 60 + i % 192 // 4}.{i % 4 * 25:02},L,9" for i in range(1 << 18)]
+    """A drill that's so even that a whole chapter takes little room, between two wild parts."""
+    drill = [
+        f"{1_800_000_000 + i // 192 * 60 + i % 192 // 4}.{i % 4 * 25:02},L,9"
+        for i in range(1 << 18)
+    ]
     return wild(8, 2, 500) + drill + wild(9, 2, 500, time=1_900_000_000)
 
 
