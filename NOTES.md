@@ -26,6 +26,7 @@ SPEC.md is a brief, so these were decided here. The owner may want otherwise.
   skipped anywhere. Any other bad line, or a time that goes backward, refuses the whole log.
 - Restored times have as many decimals as the log's longest had, and the tolerance is rounded down
   to that unit.
+- Strikes that were logged with the same strength come back with the same strength.
 - Strikes that are closer than twice the tolerance may come back just one such unit apart.
 - A phrase of under four strikes gets no search for a beat. When a beat and free timing cost just
   the same, free timing is used.
