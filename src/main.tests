@@ -51,6 +51,15 @@ test "an empty log makes an empty notebook" with scenarios {
   })
 }
 
+test "logs that each start with a byte-order mark can be joined" with scenarios {
+  with_tool(() => {
+    monday = "\u{feff}time,foot,strength\r\n1,L,1\r\n"
+    tuesday = "\u{feff}time,foot,strength\r\n2,R,2\r\n"
+    expect run_command("pack - book", input: monday + tuesday).stderr == ""
+    expect run_command("restore book").stdout == "time,foot,strength\n1,L,1\n2,R,2\n"
+  })
+}
+
 test "bad input is refused, and nothing is saved" with scenarios {
   with_tool(() => {
     expect run_command("pack - book", input: "2,L,1\n\n1,L,1\n")
