@@ -4,6 +4,7 @@ import server/scenarios {
   CommandResult, check_all_or_nothing, check_concurrent, read_file, read_file_bytes, run_command,
   write_file,
 }
+import ./strikes { Foot }
 
 const short_log = "time,foot,strength\n10.000,L,12\n10.251,R,100\n10.251,L,7\n10.253,R,992\n"
 
@@ -57,6 +58,29 @@ test "logs that each start with a byte-order mark can be joined" with scenarios 
     tuesday = "\u{feff}time,foot,strength\r\n2,R,2\r\n"
     expect run_command("pack - book", input: monday + tuesday).stderr == ""
     expect run_command("restore book").stdout == "time,foot,strength\n1,L,1\n2,R,2\n"
+  })
+}
+
+// A log as some program might have saved it. Each tap has the seconds since the one before.
+type Export { has_mark: Bool, has_header: Bool, has_crlf: Bool, taps: List<(u8, Foot, u16)> }
+
+test "joined logs pack as their strikes would, however each was saved" (exports: [Export; 3])
+    with scenarios {
+  var joined = "", log = Log {}, seconds = 0
+  for export in exports {
+    ending = if export.has_crlf { "\r\n" } else { "\n" }
+    if export.has_mark { joined.add("\u{feff}") }
+    if export.has_header { joined.add("time,foot,strength{ending}") }
+    for (gap, foot, strength) in export.taps {
+      seconds += gap
+      joined.add("{seconds},{Char(foot.letter)},{strength}{ending}")
+      log.strikes.push(Strike { time: seconds * strikes.second, foot, strength })
+    }
+  }
+
+  with_tool(() => {
+    expect run_command("pack - book -t 0s", input: joined).stderr == ""
+    expect read_file_bytes("book") == notebook.pack(log, 0)
   })
 }
 
