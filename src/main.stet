@@ -52,13 +52,22 @@ Grid is cli.Cli { from as "--from DATE", to as "--to DATE" }
 // The input was read, but it's wrong.
 type BadInput { message: Text }
 
+// Logs that are joined end to end may each start with a byte-order mark, even an empty one.
+fn without_marks(line: [u8]) -> [u8] {
+  var rest = line
+  while rest.strip_prefix("\u{feff}") is some(after) { rest = after }
+  rest
+}
+
 fn read_log(path: Path?) -> Log {
   claim if succeeds { strikes.is_valid(result) }
 
   var log = Log {}, line_number = 0
   io.reader_or_stdin(path).each_line(line => {
     line_number += 1
-    log.add_line(line) catch e { fail BadInput { message: "line {line_number}: {e.message}" } }
+    log.add_line(without_marks(line)) catch e {
+      fail BadInput { message: "line {line_number}: {e.message}" }
+    }
   })
 
   log
