@@ -15,6 +15,10 @@ test "a log is read, with as many places as its longest time has" {
   expect format(log.strikes, log.places) == "7.000,L,0\n7.050,R,65535\n7.050,L,12\n".bytes
 }
 
+test "a line of spaces or tabs is blank" {
+  expect parse("1,L,5\n{each(" ", "\t", "  \t ")}\n2,R,6") == parse("1,L,5\n2,R,6")
+}
+
 test "a line that's wrong is refused" {
   expect parse(each("1", "1,L", "1 L 5")) fails :bad_fields
   expect parse(
