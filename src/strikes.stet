@@ -88,7 +88,9 @@ pub fn Log.add_line(edit self, line: [u8]) {
   claim if is_valid(old self) { is_valid(self) }
 
   // A line is skipped, or refused, or adds the one strike that it stands for.
-  spec is_skipped = line.is_empty() or line == header.bytes
+  spec is_blank = every byte in line { byte is ' ' | '\t' }
+  spec is_skipped = is_blank or line == header.bytes
+  claim if is_skipped { succeeds }
   claim if is_skipped or fails { self == old self }
   claim if succeeds and not is_skipped {
     @strikes.last() is some(added) and @strikes == old @strikes + [added] and any places: Places {
