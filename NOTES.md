@@ -22,8 +22,9 @@ SPEC.md is a brief, so these were decided here. The owner may want otherwise.
 8. A notebook that I saved still restores the same after an upgrade.
 
 ## Other rules
-- A log's times have to be below 10^11 seconds. Blank lines and `time,foot,strength` lines are
-  skipped anywhere. Any other bad line, or a time that goes backward, refuses the whole log.
+- A log's times have to be below 10^11 seconds. Blank lines, even with spaces or tabs, and
+  `time,foot,strength` lines are skipped anywhere. Any other bad line, or a time that goes backward,
+  refuses the whole log.
 - Byte-order marks at the start of any line are ignored, so that logs can be joined end to end.
 - Restored times have as many decimals as the log's longest had, and the tolerance is rounded down
   to that unit.

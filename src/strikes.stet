@@ -108,7 +108,7 @@ pub fn Log.add_line(edit self, line: [u8]) {
     }
   }
 
-  if line.is_empty() or line == header.bytes { return }
+  if line.all(byte => byte is ' ' | '\t') or line == header.bytes { return }
   (time_field, some(rest)) = line.cut(',') else fail Problem.bad_fields
   (foot_field, some(strength_field)) = rest.cut(',') else fail Problem.bad_fields
   (time, places) = parse_time(time_field) else fail Problem.bad_time
