@@ -76,6 +76,11 @@ fn read_log(path: Path?) -> Log {
 // A notebook may be the only copy of years of practice, so no file is ever replaced. Finding the
 // same notebook there already is fine, which makes it safe to repeat an interrupted command.
 fn save(path: Path, bytes: [u8]) {
+  claim if succeeds {
+    io.save_new(path, bytes, _) returned _
+      or any io.read(checked, _) returned had { checked == path and had == bytes }
+  }
+
   io.save_new(path, bytes) catch e {
     is_saved = e.reason is :exists and io.stat(path)?.size == bytes.size and io.read(path) == bytes
     if not is_saved { fail e }
@@ -85,6 +90,13 @@ fn save(path: Path, bytes: [u8]) {
 }
 
 fn pack(from: Path?, to: Path, tolerance: Tolerance) {
+  // People will delete their logs, so it never succeeds unless the file holds this log's notebook.
+  claim if succeeds {
+    any notebook.pack(source, _, _) returned packed {
+      read_log(from) returned source and save(to, packed) returned _
+    }
+  }
+
   log = read_log(from)
   bytes = notebook.pack(log, tolerance.micros())
   save(to, bytes)

@@ -126,6 +126,14 @@ test "packing never replaces a file" with scenarios {
   })
 }
 
+test "another notebook of the same size isn't taken for this one" with scenarios {
+  with_tool(() => {
+    left = run_command("pack - left", input: "5,L,1\n")
+    expect left.exit_code == 0 and run_command("pack - right", input: "5,R,1\n") == left
+    expect run_command("pack - left", input: "5,R,1\n") == failure(2, "\"left\": it already exists")
+  })
+}
+
 test "whatever fails, there's a whole notebook or none" with scenarios {
   with_tool(() => check_all_or_nothing("pack log book", reads: ["restore book"]))
 }
