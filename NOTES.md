@@ -9,6 +9,19 @@ SPEC.md is a brief, so these were decided here. The owner may want otherwise.
 - **What is a phrase?** A run of strikes with no pause of over 1.5 s. A run of more than 192
   strikes is cut at a wide gap.
 - **Should a notebook grow?** The brief doesn't ask for adding to one, so each log gets its own.
+- **Should a log that may be cut short be refused?** A last line needs no newline, so `2,L,412` cut
+  to `2,L,4` is packed with a strength of 4. And a pipe whose writer failed makes an empty notebook.
+  Requiring a newline and a strike would catch both, but refuse some good logs.
+- **Should a grid's swing include a late foot?** When one foot takes all the off-beats, part of the
+  swing is learned as that foot's lateness, which a grid doesn't show. So a swing of 67% is printed
+  as 64%. Restored times are right either way. Adding it in would change old notebooks' grids.
+- **Should `--from` after `--to` be an error?** It prints just the legend, as for days with no
+  practice.
+- **Will notebooks come from strangers?** Taken to be no, so there's no limit on the memory that one
+  may ask for. A forged phrase with a pause of centuries makes `grid` run out.
+- **Does the year 5138 matter?** A strike within the tolerance of 10^11 seconds can be restored just
+  past that limit, and then its text can't be packed again. Stopping it at the limit would change
+  how such a notebook restores, against rule 8.
 
 ## Rules that must always hold
 1. Every strike comes back, on the same foot and in the same order.
