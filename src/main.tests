@@ -44,11 +44,24 @@ test "times that differ only in their last decimal still print apart" with scena
   })
 }
 
-test "an empty log makes an empty notebook" with scenarios {
+fn cut_short(line_number: Int) -> CommandResult {
+  failure(1, "line {line_number}: it has no newline, so the log may be cut short")
+}
+
+const no_strikes = failure(1, "the log has no strikes")
+
+test "a log that's cut short or has no strikes is refused, and doesn't block a retry"
+    with scenarios {
   with_tool(() => {
-    expect run_command("pack - book")
-      == CommandResult { stdout: "packed 0 strikes into 12 bytes\n" }
-    expect run_command("restore book") == CommandResult { stdout: "time,foot,strength\n" }
+    expect run_command("pack - day.tap", input: "time,foot,strength\n1,R,400\n2,L,4")
+      == cut_short(3)
+    expect run_command("pack - day.tap") == no_strikes
+    write_file("header.csv", "time,foot,strength\n\n")
+    expect run_command("pack header.csv day.tap") == no_strikes
+    expect read_file_bytes("day.tap") is none
+
+    expect run_command("pack - day.tap", input: "time,foot,strength\n1,R,400\n2,L,412\n \t")
+      == CommandResult { stdout: "packed 2 strikes into 21 bytes\n" }
   })
 }
 
@@ -174,6 +187,13 @@ test "saved notebooks restore and draw as they always did" with scenarios {
     expect log.count("\n") == 1 + saved.strike_count
     expect crc.crc32(0, log) == saved.log_crc
     expect crc.crc32(0, printed_from_saved("grid", saved.name)) == saved.grid_crc
+  })
+}
+
+test "an empty notebook, which `pack` used to make, still restores and draws" with scenarios {
+  with_tool(() => {
+    expect printed_from_saved("restore", "empty") == "time,foot,strength\n"
+    expect printed_from_saved("grid", "empty") == grid.legend
   })
 }
 
