@@ -15,10 +15,11 @@ import ./timeline { Precision }
 claim never uses files except [files.read, io.save_new, io.sync, io.sync_parent]
 
 // All that's ever saved is a notebook of the log that was read, at the tolerance that was asked
-// for.
+// for, and with at least one strike.
 claim before io.save_new(_, saved, _) {
   any notebook.pack(log, tolerance, _) returned packed {
     packed == saved
+      and not log.strikes.is_empty()
       and (any read_log(_) returned was_read { was_read == log })
       and any cli.read<Options>(_, _, _, _, _) returned options {
         options.command is :pack(_, _, asked) and tolerance == asked.tolerance.micros()

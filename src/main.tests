@@ -1,8 +1,8 @@
 // These tests run the real main on a simulated machine.
 import crc
 import server/scenarios {
-  CommandResult, check_all_or_nothing, check_concurrent, read_file, read_file_bytes, run_command,
-  write_file,
+  CommandResult, check_all_or_nothing, check_concurrent, read_file, read_file_bytes, remove_file,
+  run_command, write_file,
 }
 import ./strikes { Foot }
 
@@ -94,6 +94,47 @@ test "joined logs pack as their strikes would, however each was saved" (exports:
   with_tool(() => {
     expect run_command("pack - book -t 0s", input: joined).stderr == ""
     expect read_file_bytes("book") == notebook.pack(log, 0)
+  })
+}
+
+type ShortExport = Export where it.taps.size <= 3
+
+test "wherever a log is cut, it's refused or packs just the strikes whose lines are whole" (
+  export: ShortExport,
+) with scenarios {
+  ending = if export.has_crlf { "\r\n" } else { "\n" }
+  mark = if export.has_mark { "\u{feff}" } else { "" }
+
+  // Each line's text, and its strike. A blank line and another header come after the strikes.
+  var lines = List<(Text, Strike?)>(), seconds = 0
+  if export.has_header { lines.push(("time,foot,strength", none)) }
+  for (gap, foot, strength) in export.taps {
+    seconds += gap
+    strike = Strike { time: seconds * strikes.second, foot, strength }
+    lines.push(("{seconds},{Char(foot.letter)},{strength}", strike))
+  }
+
+  lines.append([("", none), ("time,foot,strength", none)])
+  with_tool(() => {
+    var earlier = "", log = Log {}
+    for at, (text, strike) in lines {
+      line = "{mark}{text}{ending}"
+      for size in 0..line.size {
+        result = run_command("pack - book -t 0s", input: concat([earlier, line.bytes[..size]]))
+        needs_newline =
+          not (size == 0 or size == mark.size or (strike is none and size == mark.size + text.size))
+        if needs_newline or log.strikes.is_empty() {
+          expect result == if needs_newline { cut_short(at + 1) } else { no_strikes }
+          expect read_file_bytes("book") is none
+        } else {
+          expect result.exit_code == 0 and read_file_bytes("book") == notebook.pack(log, 0)
+          remove_file("book")
+        }
+      }
+
+      earlier.add(line)
+      if strike is some(whole) { log.strikes.push(whole) }
+    }
   })
 }
 
