@@ -9,9 +9,6 @@ SPEC.md is a brief, so these were decided here. The owner may want otherwise.
 - **What is a phrase?** A run of strikes with no pause of over 1.5 s. A run of more than 192
   strikes is cut at a wide gap.
 - **Should a notebook grow?** The brief doesn't ask for adding to one, so each log gets its own.
-- **Should a log that may be cut short be refused?** A last line needs no newline, so `2,L,412` cut
-  to `2,L,4` is packed with a strength of 4. And a pipe whose writer failed makes an empty notebook.
-  Requiring a newline and a strike would catch both, but refuse some good logs.
 - **Should a grid's swing include a late foot?** When one foot takes all the off-beats, part of the
   swing is learned as that foot's lateness, which a grid doesn't show. So a swing of 67% is printed
   as 64%. Restored times are right either way. Adding it in would change old notebooks' grids.
@@ -32,12 +29,15 @@ SPEC.md is a brief, so these were decided here. The owner may want otherwise.
    than a quieter one.
 6. A damaged notebook is refused, and never restored as some other dance.
 7. Packing never destroys a file that I already have.
-8. A notebook that I saved still restores the same after an upgrade.
+8. A notebook that I saved, even an empty one, still restores the same after an upgrade.
+9. A `pack` that succeeds has stored at least one strike, and none from an unfinished line.
 
 ## Other rules
 - A log's times have to be below 10^11 seconds. Blank lines, even with spaces or tabs, and
   `time,foot,strength` lines are skipped anywhere. Any other bad line, or a time that goes backward,
   refuses the whole log.
+- A last line with no newline is reported as maybe cut short, whatever else is wrong with it. A CR
+  alone isn't a newline, even after a header.
 - Byte-order marks at the start of any line are ignored, so that logs can be joined end to end.
 - Restored times have as many decimals as the log's longest had, and the tolerance is rounded down
   to that unit.

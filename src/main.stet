@@ -2,6 +2,7 @@
 import cli
 import io
 import parallel
+import streams
 import system
 import time
 import zone
@@ -61,16 +62,18 @@ fn without_marks(line: [u8]) -> [u8] {
 }
 
 fn read_log(path: Path?) -> Log {
-  claim if succeeds { strikes.is_valid(result) }
+  claim if succeeds { strikes.is_valid(result) and not result.strikes.is_empty() }
 
-  var log = Log {}, line_number = 0
-  io.reader_or_stdin(path).each_line(line => {
-    line_number += 1
-    log.add_line(without_marks(line)) catch e {
-      fail BadInput { message: "line {line_number}: {e.message}" }
+  var input = io.reader_or_stdin(path), lines = streams.LineReader.new(system.no_limit)
+  var log = Log {}
+  while lines.next(() => input.next()) catch streams.LineTooLong(_) { panic("there's no limit") } {
+    has_newline = lines.line_with_ending().ends_with("\n")
+    log.add_line(without_marks(lines.line()), has_newline) catch e {
+      fail BadInput { message: "line {lines.number}: {e.message}" }
     }
-  })
+  }
 
+  if log.strikes.is_empty() { fail BadInput { message: "the log has no strikes" } }
   log
 }
 

@@ -92,8 +92,12 @@ test "joined logs pack as their strikes would, however each was saved" (exports:
   }
 
   with_tool(() => {
-    expect run_command("pack - book -t 0s", input: joined).stderr == ""
-    expect read_file_bytes("book") == notebook.pack(log, 0)
+    result = run_command("pack - book -t 0s", input: joined)
+    if log.strikes.is_empty() {
+      expect result == no_strikes and read_file_bytes("book") is none
+    } else {
+      expect result.stderr == "" and read_file_bytes("book") == notebook.pack(log, 0)
+    }
   })
 }
 

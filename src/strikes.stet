@@ -36,6 +36,7 @@ pub table tick_of(places: Places) -> Tick {
 }
 
 pub table Problem | message: LogLine {
+  no_newline      | "it has no newline, so the log may be cut short"
   bad_fields      | "expected time,foot,strength"
   bad_time        | "the time must be in seconds, with up to 11 digits and 6 decimals"
   bad_foot        | "the foot must be L or R"
@@ -84,7 +85,7 @@ pub spec fn says(line: [u8], strike: Strike, places: Places) -> Bool {
 }
 
 // Blank lines and headers are skipped wherever they are, so that logs can be joined end to end.
-pub fn Log.add_line(edit self, line: [u8]) {
+pub fn Log.add_line(edit self, line: [u8], has_newline: Bool) {
   claim if is_valid(old self) { is_valid(self) }
 
   // A line is skipped, or refused, or adds the one strike that it stands for.
@@ -98,10 +99,14 @@ pub fn Log.add_line(edit self, line: [u8]) {
     }
   }
 
+  // No strike comes from an unfinished line, since what's left of one can spell another strike.
+  claim if not has_newline and not is_skipped { fails :no_newline }
+
   // A good line is never refused.
   claim every strike: Strike {
     every places: Places {
-      if says(line, strike, places)
+      if has_newline
+          and says(line, strike, places)
           and ((old @strikes).last()?.time else 0) <= strike.time < time_limit {
         succeeds
       }
@@ -109,6 +114,7 @@ pub fn Log.add_line(edit self, line: [u8]) {
   }
 
   if line.all(byte => byte is ' ' | '\t') or line == header.bytes { return }
+  if not has_newline { fail Problem.no_newline }
   (time_field, some(rest)) = line.cut(',') else fail Problem.bad_fields
   (foot_field, some(strength_field)) = rest.cut(',') else fail Problem.bad_fields
   (time, places) = parse_time(time_field) else fail Problem.bad_time

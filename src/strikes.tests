@@ -1,6 +1,6 @@
 fn parse(text: [u8]) -> Log {
   var log = Log {}
-  for line in text.split('\n') { log.add_line(line) }
+  for line in text.split('\n') { log.add_line(line, has_newline: true) }
   log
 }
 
