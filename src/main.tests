@@ -156,6 +156,57 @@ test "bad input is refused, and nothing is saved" with scenarios {
   })
 }
 
+// A phrase at 120 bpm, with the right foot on every beat and the left on every off-beat.
+fn swung_lines(start_seconds: Int, beat_count: Int, percent: Int) -> Text {
+  var text = ""
+  for at in 0..=2 * beat_count {
+    ms = 1000 * start_seconds + 500 * (at / 2) + 5 * percent * (at % 2)
+    text.add(
+      "{ms / 1000}.{(ms % 1000).zero_pad(3)},{if at % 2 == 0 { "R,500" } else { "L,200" }}\n"
+    )
+  }
+
+  text
+}
+
+test "each phrase's grid has the swing that it was danced with" with scenarios {
+  log = "time,foot,strength\n"
+    + swung_lines(1772388000, 7, 64)
+    + swung_lines(1772388010, 7, 58)
+    + swung_lines(1772388020, 7, 67)
+  with_tool(() => {
+    write_file("swing.csv", log)
+    expect run_command("pack swing.csv swing.tap -t 0s")
+      == CommandResult { stdout: "packed 45 strikes into 72 bytes\n" }
+    grids = """
+      X loud, x medium, o soft, a digit for several strikes, . an empty slot
+
+      2026-03-01 18:00:00  15 strikes, 120 bpm, swing 64%
+      L |.      o    |.      o    |.      o    |.      o    |
+      R |x      .    |x      .    |x      .    |x      .    |
+
+      L |.      o    |.      o    |.      o    |.           |
+      R |x      .    |x      .    |x      .    |x           |
+
+      2026-03-01 18:00:10  15 strikes, 120 bpm, swing 58%
+      L |.      o    |.      o    |.      o    |.      o    |
+      R |x      .    |x      .    |x      .    |x      .    |
+
+      L |.      o    |.      o    |.      o    |.           |
+      R |x      .    |x      .    |x      .    |x           |
+
+      2026-03-01 18:00:20  15 strikes, 120 bpm, swing 67%
+      L |.   .   o   |.   .   o   |.   .   o   |.   .   o   |
+      R |x   .   .   |x   .   .   |x   .   .   |x   .   .   |
+
+      L |.   .   o   |.   .   o   |.   .   o   |.           |
+      R |x   .   .   |x   .   .   |x   .   .   |x           |
+
+      """
+    expect run_command("grid swing.tap") == CommandResult { stdout: grids }
+  })
+}
+
 // Returns the day on which each of the printed phrases starts.
 fn days_printed(command: Str) -> List<Text> {
   result = run_command(command)
