@@ -1,3 +1,4 @@
+import arrays
 import ./chapter { Chapter }
 import ./habits { Habits }
 import ./practice { time_step, time_step_spots }
@@ -76,4 +77,81 @@ test "every strike that's restored is drawn once, on its foot's row" (
       expect if pluses == 0 { shown == struck } else { shown + 10 * pluses <= struck }
     }
   })
+}
+
+// How many strikes a grid draws in each column, on either foot. It can't read a +.
+fn column_counts(text: Str) -> List<Int> {
+  lines = Foot.all.map(foot => {
+    rows = text.lines().filter(line => line.get(0) == foot.letter)
+    rows.flat_map(row => row.bytes[2..].filter(mark => mark != '|'))
+  })
+
+  List.filled_by(lines[0].size, column => lines.sum(line => {
+    Int(line[column].to_digit(10) else Int(line[column] is 'X' | 'x' | 'o'))
+  }))
+}
+
+// The swing as a dancer would work it out, from just the printed rows and the restored times. A
+// beat has 12 columns, with the swung eighth in column 7, and two thirds of the way in column 8.
+fn swing_by_hand(text: Str, strikes: [Strike]) -> Int? {
+  counts = column_counts(text)
+  var to_off_beats = 0, to_next_beats = 0
+  for start in 0..counts.size - 12 by 12 {
+    places = List.filled_by(13, at => at).filter(at => counts[start + at] > 0)
+    if places is [0, 7 | 8, 12] {
+      times = places.map(at => strikes[counts[..start + at].sum()].time)
+      to_off_beats += times[1] - times[0]
+      to_next_beats += times[2] - times[0]
+    }
+  }
+
+  if to_next_beats == 0 { none } else { (200 * to_off_beats + to_next_beats) / (2 * to_next_beats) }
+}
+
+// A beat, with how many strikes each of its slots has.
+type Drawn { division: Division, counts: [Crowd; 6] }
+type Crowd = Int where 0 <= it <= 2
+
+// The taps are used in turn, and each has a foot and the microseconds since the strike before.
+fn expect_swing_by_hand(beats: [Drawn], taps: [(Foot, u16)]) {
+  var strikes = List<Strike>(), spots = List<Spot>(), now = 0, beat: u16 = 0
+  for drawn in beats {
+    for slot in 0..drawn.division.slots {
+      for _ in 0..drawn.counts[slot] {
+        (foot, gap) = taps[strikes.size % taps.size]
+        now += gap
+        strikes.push(Strike { time: now, foot, strength: 100 })
+        spots.push(Spot { beat, division: drawn.division, slot: u8(slot) })
+      }
+    }
+
+    if not spots.is_empty() { beat += 1 }  // A phrase doesn't open with a rest.
+  }
+
+  if spots.is_empty() { return }
+  text = printed(strikes, Beat { tempo: 92, drift: :steady, cycle: 4, spots }, 500_000)
+  swing = if swing_by_hand(text, strikes) is some(percent) { ", swing {percent}%" } else { "" }
+  expect text.lines()[1].ends_with("120 bpm{swing}")
+}
+
+type Taps = List<(Foot, u16)> where it.size > 0
+
+test "a phrase's swing is what its rows and its times give" (beats: List<Drawn>, taps: Taps) {
+  expect_swing_by_hand(beats, taps)
+}
+
+// Few drawn beats count, so this has each figure before each way that a phrase can go on.
+test "every figure counts toward the swing just as its row says" {
+  division = each(Division.all)
+  on_beat = Drawn { division: :whole, counts: [1; 6] }
+  off_beat = Drawn { division: :swung, counts: [0, 1, 0, 0, 0, 0] }
+  rest = Drawn { division: :whole, counts: [0; 6] }
+  swung = Drawn { division: :swung, counts: [1; 6] }
+  next: List<Drawn> = each([], [on_beat], [off_beat], [rest, on_beat], [swung, on_beat])
+  crowd = each(1, 2)
+  for struck in 0..1 << division.slots {
+    counts: [Crowd; 6] = arrays.map([0, 1, 2, 3, 4, 5], slot => crowd * ((struck >> slot) & 1))
+    taps: List<(Foot, u16)> = [(:left, 9), (:right, 310), (:right, 170), (:left, 40), (:left, 95)]
+    expect_swing_by_hand([Drawn { division, counts }] + next, taps)
+  }
 }

@@ -207,6 +207,20 @@ test "each phrase's grid has the swing that it was danced with" with scenarios {
   })
 }
 
+type Swing = Int where 58 <= it <= 68
+
+test "a steady swing prints as it was danced, whatever came before" (swings: [Swing; 3])
+    with scenarios {
+  var log = ""
+  for at, percent in swings { log.add(swung_lines(100 * at, 32, percent)) }
+  with_tool(() => {
+    expect run_command("pack - book -t 0s", input: log).exit_code == 0
+    headings = run_command("grid book").stdout.lines().filter(line => line.starts_with("19"))
+    expect headings.map(line => "{line.cut_last(',').1 else ""}")
+      == swings.map(percent => " swing {percent}%")
+  })
+}
+
 // Returns the day on which each of the printed phrases starts.
 fn days_printed(command: Str) -> List<Text> {
   result = run_command(command)
