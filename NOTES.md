@@ -9,9 +9,6 @@ SPEC.md is a brief, so these were decided here. The owner may want otherwise.
 - **What is a phrase?** A run of strikes with no pause of over 1.5 s. A run of more than 192
   strikes is cut at a wide gap.
 - **Should a notebook grow?** The brief doesn't ask for adding to one, so each log gets its own.
-- **Should a grid's swing include a late foot?** When one foot takes all the off-beats, part of the
-  swing is learned as that foot's lateness, which a grid doesn't show. So a swing of 67% is printed
-  as 64%. Restored times are right either way. Adding it in would change old notebooks' grids.
 - **Should `--from` after `--to` be an error?** It prints just the legend, as for days with no
   practice.
 - **Will notebooks come from strangers?** Taken to be no, so there's no limit on the memory that one
@@ -31,6 +28,7 @@ SPEC.md is a brief, so these were decided here. The owner may want otherwise.
 7. Packing never destroys a file that I already have.
 8. A notebook that I saved, even an empty one, still restores the same after an upgrade.
 9. A `pack` that succeeds has stored at least one strike, and none from an unfinished line.
+10. A phrase's swing depends only on its own grid and restored times.
 
 ## Other rules
 - A log's times have to be below 10^11 seconds. Blank lines, even with spaces or tabs, and
@@ -48,9 +46,9 @@ SPEC.md is a brief, so these were decided here. The owner may want otherwise.
 - A beat opens at 40 to 300 a minute, and is whole or in straight or swung eighths, triplets,
   sixteenths or sextuplets.
 - A grid shows the description that was stored. So its beat can be half, double or otherwise not
-  the one that the dancer counted, and its rows needn't start on the bar.
-- In a grid, loud and soft are relative to the phrase's median strength, and the swing is what had
-  been learned of the dancer by the end of that phrase. Learning starts again about every 262,000
-  strikes.
+  the one that the dancer counted, and its rows needn't start on the bar. The swing goes by
+  the beats as they're drawn, so a swung phrase that's drawn at half tempo, or in straight eighths
+  or sixteenths, prints none.
+- In a grid, loud and soft are relative to the phrase's median strength.
 - `--from` and `--to` include their days, and go by when a phrase starts, in the local time zone.
 - Packing to a file that already holds the very same notebook succeeds.

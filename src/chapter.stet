@@ -3,7 +3,6 @@ part proofs/chapter
 
 import ./beat { Beat }
 import ./fidelity { keeps_strike }
-import ./habits { Habits }
 import ./performer { Performer, Stage, time_before }
 import ./phrase { Phrase, max_notes }
 import ./phrase_code { PhraseCode }
@@ -151,8 +150,8 @@ pub fn encode(strikes: [Strike], precision: Precision) -> List<u8> {
   bytes
 }
 
-// A restored phrase, with the length of its last beat and what had been learned by its end.
-pub data Performance { strikes: [Strike], beat: Beat?, closing_period: Int?, habits: read Habits }
+// A restored phrase, with the length of its last beat.
+pub data Performance { strikes: [Strike], beat: Beat?, closing_period: Int? }
 
 // All that has been read and learned so far, and how many strikes are left.
 type Reader { performer: Performer, code: PhraseCode, decoder: Decoder, left: Size }
@@ -194,7 +193,7 @@ pub fn Chapter.each_phrase(self, precision: Precision, visit: fn(Performance)) {
   while reader.left > 0 {
     strikes.clear()
     (beat, closing_period) = reader.read_phrase(edit strikes)
-    visit(Performance { strikes, beat, closing_period, habits: reader.performer.habits })
+    visit(Performance { strikes, beat, closing_period })
   }
 
   reader.decoder.finish()

@@ -4,7 +4,7 @@ import zone { Zone }
 import ./beat { Beat, Division, Spot, period_of, whole_beat }
 import ./chapter { Performance }
 import ./strength
-import ./strikes { Foot, Strike, second }
+import ./strikes { Foot, Strike, Time, second }
 
 pub const legend = "X loud, x medium, o soft, a digit for several strikes, . an empty slot\n"
 
@@ -46,13 +46,41 @@ fn feel(performance: Performance, beat: Beat) -> Text {
     "{opening} bpm"
   }
 
-  if beat.spots.any(spot => spot.division == :swung) {
-    text.add(
-      ", swing {(100 * performance.habits.position(:swung, 1) + whole_beat / 2) / whole_beat}%"
-    )
+  if swing(performance.strikes, beat) is some(percent) { text.add(", swing {percent}%") }
+  text
+}
+
+// The swung eighth, or two thirds of the way through a beat.
+table is_off_beat(division: Division, slot: u8) -> Bool {
+  :swung      | 1 => true
+  :triplets   | 2 => true
+  :sextuplets | 4 => true
+  _           | _ => false
+}
+
+// How far through the beat the off-beats come, as a percentage. A beat counts if it's struck on
+// the beat, on the off-beat and nowhere else, and the next one is struck on the beat.
+fn swing(strikes: [Strike], beat: Beat) -> Int? {
+  var firsts = List<(Spot, Time)>()
+  for at, spot in beat.spots {
+    if beat.leads(at) { firsts.push((spot, strikes[at].time)) }
   }
 
-  text
+  var to_off_beats = 0, to_next_beats = 0
+  for at in 2..firsts.size {
+    ((on, on_time), (off, off_time), (next, next_time)) =
+      (firsts[at - 2], firsts[at - 1], firsts[at])
+    if on.slot == 0
+        and off.beat == on.beat
+        and is_off_beat(off.division, off.slot)
+        and next.beat - on.beat == 1
+        and next.slot == 0 {
+      to_off_beats += off_time - on_time
+      to_next_beats += next_time - on_time
+    }
+  }
+
+  to_off_beats.mul_div(100, to_next_beats, :half_up)  // This is none if the divisor is 0.
 }
 
 fn per_minute(period: Int) -> Int { (60 * second + period / 2) / period }

@@ -1,13 +1,12 @@
 import arrays
 import ./chapter { Chapter }
-import ./habits { Habits }
 import ./practice { time_step, time_step_spots }
+import ./strikes { time_limit }
 import ./timeline { Precision, Tolerance }
 
 fn printed(strikes: [Strike], beat: Beat?, closing_period: Int? = none) -> Text {
   var out = List<u8>()
-  habits = Habits.new()
-  performance = Performance { strikes, beat, closing_period, habits }
+  performance = Performance { strikes, beat, closing_period }
   add_phrase(edit out, performance, Days { zone: Zone.new_utc() })
   out.utf8_lossy()
 }
@@ -17,7 +16,7 @@ test "a phrase on a beat has a cell for each beat" {
   beat = Beat { tempo: 92, drift: :steady, cycle: 4, spots: time_step_spots(2)[..13] }
   expect printed(strikes, beat, 400_000) == """
 
-    1970-01-01 00:01:01  13 strikes, 120 to 150 bpm, swing 60%
+    1970-01-01 00:01:01  13 strikes, 120 to 150 bpm, swing 62%
     L |X      .    |X   .   x   |.  x  .  x  |.           |
     R |.      x    |.   x   .   |X  .  x  .  |X           |
 
@@ -154,4 +153,20 @@ test "every figure counts toward the swing just as its row says" {
     taps: List<(Foot, u16)> = [(:left, 9), (:right, 310), (:right, 170), (:left, 40), (:left, 95)]
     expect_swing_by_hand([Drawn { division, counts }] + next, taps)
   }
+}
+
+// Each strike has its beat, its slot of a swung beat, and its time.
+fn swing_of(taps: [(u16, u8, Time)]) -> Int? {
+  strikes = taps.map(((_, _, at)) => Strike { time: at, foot: :left, strength: 9 })
+  spots = taps.map(((beat, slot, _)) => Spot { beat, division: :swung, slot })
+  swing(strikes, Beat { tempo: 92, drift: :steady, cycle: 4, spots })
+}
+
+test "a swing is a ratio of sums, from each place's first strike, and a half goes up" {
+  expect swing_of([(0, 0, 0), (0, 1, 625), (1, 0, 1000)]) == 63
+  expect swing_of([(0, 0, 0), (0, 1, 624), (1, 0, 1000)]) == 62
+  expect swing_of([(0, 0, 0), (0, 1, 50), (1, 0, 100), (1, 1, 730), (2, 0, 1000)]) == 68
+  expect swing_of([(0, 0, 0), (0, 0, 9), (0, 1, 60), (0, 1, 80), (1, 0, 100), (1, 0, 150)]) == 60
+  expect swing_of([(0, 0, 7), (0, 1, 7), (1, 0, 7)]) is none
+  expect swing_of([(0, 0, 0), (0, 1, time_limit), (1, 0, 2 * time_limit - 1)]) == 50
 }

@@ -207,17 +207,32 @@ test "each phrase's grid has the swing that it was danced with" with scenarios {
   })
 }
 
+// Packs a long phrase at each swing, and returns the tempo and the swing that each grid gives.
+fn feels_printed(swings: [Int]) -> List<Text> {
+  var log = ""
+  for at, percent in swings { log.add(swung_lines(100 * at, 32, percent)) }
+  expect run_command("pack - book -t 0s", input: log).exit_code == 0
+  lines = run_command("grid book").stdout.lines()
+  lines.filter_map(line => "{try line.cut_text("65 strikes, ").1}")
+}
+
 type Swing = Int where 58 <= it <= 68
 
 test "a steady swing prints as it was danced, whatever came before" (swings: [Swing; 3])
     with scenarios {
-  var log = ""
-  for at, percent in swings { log.add(swung_lines(100 * at, 32, percent)) }
   with_tool(() => {
-    expect run_command("pack - book -t 0s", input: log).exit_code == 0
-    headings = run_command("grid book").stdout.lines().filter(line => line.starts_with("19"))
-    expect headings.map(line => "{line.cut_last(',').1 else ""}")
-      == swings.map(percent => " swing {percent}%")
+    feels = feels_printed(swings.map(percent => Int(percent)))
+    expect feels.size == 3
+    for at, feel in feels {
+      is_half_tempo = feel.starts_with("60 bpm")
+      expect feel == if is_half_tempo { "60 bpm" } else { "120 bpm, swing {swings[at]}%" }
+    }
+  })
+}
+
+test "a phrase that's stored at half tempo has four places in a beat, so no swing" with scenarios {
+  with_tool(() => {
+    expect feels_printed([59, 64, 68]) == ["120 bpm, swing 59%", "120 bpm, swing 64%", "60 bpm"]
   })
 }
 
@@ -272,15 +287,15 @@ test "two commands at once act as if one ran after the other" with scenarios {
 const saved_notebooks = embed "../test/saved/"
 
 table Saved    | strike_count: Int | log_crc: u32 | grid_crc: u32 {
-  practice_day | 3_063             | 0xec6873ad   | 0xa1d57710
+  practice_day | 3_063             | 0xec6873ad   | 0x8f1f426d
   seconds      | 765               | 0x0511675d   | 0x676adb88
-  tenths       | 1_119             | 0x93b23613   | 0x283ddf2d
-  hundredths   | 1_702             | 0xc2f1e412   | 0x36806b60
-  millis       | 3_068             | 0x1a46ca90   | 0x6bc48532
-  four_places  | 1_530             | 0xcd871b87   | 0x1bcf13e9
-  five_places  | 1_628             | 0xb8d46b52   | 0x2c20b9e8
-  micros       | 3_043             | 0x6a99b1dc   | 0xe7274cde
-  two_chapters | 263_203           | 0xbe1744dc   | 0x852e8019
+  tenths       | 1_119             | 0x93b23613   | 0xbe26d8fe
+  hundredths   | 1_702             | 0xc2f1e412   | 0x0f69eab5
+  millis       | 3_068             | 0x1a46ca90   | 0x77b3a37f
+  four_places  | 1_530             | 0xcd871b87   | 0xbae4235a
+  five_places  | 1_628             | 0xb8d46b52   | 0x4e3dd111
+  micros       | 3_043             | 0x6a99b1dc   | 0x67c8de90
+  two_chapters | 263_203           | 0xbe1744dc   | 0x9a445c15
 }
 
 fn printed_from_saved(command: Str, name: Str) -> Text {
