@@ -253,6 +253,17 @@ test "grids can be limited to some days, in the local time zone" with scenarios 
   })
 }
 
+const backward_days = failure(2, "--from is after --to (see --help)")
+
+test "--from after --to is a bad command line, and equal days are fine" with scenarios {
+  with_tool(() => {
+    expect run_command("pack - swing.tap", input: swung_lines(1772388000, 7, 64)).exit_code == 0
+    expect run_command("grid swing.tap --from 2026-03-02 --to 2026-03-01") == backward_days
+    expect run_command("grid swing.tap --from 2026-03-05 --to 2026-03-05")
+      == CommandResult { stdout: grid.legend }
+  })
+}
+
 test "packing never replaces a file" with scenarios {
   with_tool(() => {
     expect run_command("pack log log").exit_code == 2 and read_file("log") == short_log
