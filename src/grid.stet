@@ -17,6 +17,12 @@ const free_cells_per_row = 5
 
 // Which phrases to print, by the day on which they start.
 pub data Days { zone: Zone, from: time.Date? = none, to: time.Date? = none }
+  where is_range(from, to)
+
+// Whether there's a day from one to the other. Either end may be open.
+pub fn is_range(from: time.Date?, to: time.Date?) -> Bool {
+  not (from is some(first) and to is some(last) and first.is_after(last))
+}
 
 pub fn add_phrase(edit out: List<u8>, performance: Performance, days: Days) {
   strikes = performance.strikes

@@ -264,6 +264,29 @@ test "--from after --to is a bad command line, and equal days are fine" with sce
   })
 }
 
+// These are in order, and differ in the day, the month or the year.
+const practice_days: List<(Text, Int)> = [
+  ("1970-01-02", 1),
+  ("1970-01-31", 30),
+  ("1970-02-01", 31),
+  ("1971-01-01", 365),
+]
+
+test "any two days with practice print all the days between them, or are refused" with scenarios {
+  (from, to) = (each(0..practice_days.size), each(0..practice_days.size))
+  days = practice_days.map(day => day.0)
+  with_tool(() => {
+    log = practice_days.map(day => "{86_400 * day.1},L,1\n").join("")
+    expect run_command("pack - book", input: log).exit_code == 0
+    command = "grid book --from {days[from]} --to {days[to]}"
+    if from <= to {
+      expect days_printed(command) == days[from..=to]
+    } else {
+      expect run_command(command) == backward_days
+    }
+  })
+}
+
 test "packing never replaces a file" with scenarios {
   with_tool(() => {
     expect run_command("pack log log").exit_code == 2 and read_file("log") == short_log
