@@ -9,8 +9,6 @@ SPEC.md is a brief, so these were decided here. The owner may want otherwise.
 - **What is a phrase?** A run of strikes with no pause of over 1.5 s. A run of more than 192
   strikes is cut at a wide gap.
 - **Should a notebook grow?** The brief doesn't ask for adding to one, so each log gets its own.
-- **Should `--from` after `--to` be an error?** It prints just the legend, as for days with no
-  practice.
 - **Will notebooks come from strangers?** Taken to be no, so there's no limit on the memory that one
   may ask for. A forged phrase with a pause of centuries makes `grid` run out.
 - **Does the year 5138 matter?** A strike within the tolerance of 10^11 seconds can be restored just
@@ -51,4 +49,5 @@ SPEC.md is a brief, so these were decided here. The owner may want otherwise.
   or sixteenths, prints none.
 - In a grid, loud and soft are relative to the phrase's median strength.
 - `--from` and `--to` include their days, and go by when a phrase starts, in the local time zone.
+  `--from` after `--to` is a bad command line, and equal days are fine.
 - Packing to a file that already holds the very same notebook succeeds.

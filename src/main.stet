@@ -43,7 +43,7 @@ data Pack {
 data Grid {
   from: time.Date?,  // leave out the days before this one
   to: time.Date?,    // leave out the days after this one
-}
+} where grid.is_range(from, to), "--from is after --to"
 
 type Tolerance = Duration where 0s <= it <= 1s, "must be from 0s to 1s"
 
