@@ -12,3 +12,17 @@ head -c 20 book.tap | "$PROGRAM" restore - > out 2> err || code=$?
 test "$code" = 1
 test ! -s out
 grep -q damaged err
+
+# Runs a command whose output goes to a full disk. It has to say so, and exit with 2.
+expect_lost_output() {
+  code=0
+  "$PROGRAM" "$@" > /dev/full 2> err || code=$?
+  test "$code" = 2 || { echo "$* exited with $code"; exit 1; }
+  test "$(cat err)" = 'tapnote: "standard output": the disk is full'
+}
+
+# The notebook stays when its summary is lost, so repeating the command succeeds.
+expect_lost_output pack log.csv kept.tap --tolerance 0s
+cmp book.tap kept.tap
+"$PROGRAM" pack log.csv kept.tap --tolerance 0s > out
+grep -q '^packed 3 strikes' out
