@@ -15,6 +15,9 @@ import ./timeline { Precision }
 // No command replaces, changes or removes a file.
 claim never uses files except [files.read, io.save_new, io.sync, io.sync_parent]
 
+// A command only prints in a way that fails if the output is lost. The help is left to cli.
+claim never uses Stdout except [io.with_stdout, cli.read, cli.report]
+
 // All that's ever saved is a notebook of the log that was read, at the tolerance that was asked
 // for, and with at least one strike.
 claim before io.save_new(_, saved, _) {

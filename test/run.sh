@@ -26,3 +26,9 @@ expect_lost_output pack log.csv kept.tap --tolerance 0s
 cmp book.tap kept.tap
 "$PROGRAM" pack log.csv kept.tap --tolerance 0s > out
 grep -q '^packed 3 strikes' out
+
+# Everything else that prints does the same.
+expect_lost_output restore book.tap
+expect_lost_output grid book.tap
+expect_lost_output --help
+expect_lost_output pack --help
