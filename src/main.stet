@@ -107,9 +107,8 @@ fn pack(from: Path?, to: Path, tolerance: Tolerance) {
   log = read_log(from)
   bytes = notebook.pack(log, tolerance.micros())
   save(to, bytes)
-  Console.print(
-    "packed {log.strikes.size.with_noun("strike", "strikes")} into {bytes.size.with_commas()} bytes"
-  )
+  count = log.strikes.size.with_noun("strike", "strikes")
+  io.with_stdout(add => add("packed {count} into {bytes.size.with_commas()} bytes\n"))
 }
 
 fn print_pieces(pieces: [List<u8>]) {
@@ -184,8 +183,15 @@ fn run(command: Command) {
   }
 }
 
+// Prints the help, or what's wrong with the command line. cli wouldn't notice if the help was lost.
+fn report_usage(stop: cli.Error) -> u8 {
+  var code: u8 = 0
+  io.with_stdout(_ => { code = cli.report(stop) }) catch e { return io.report(2, "tapnote: {e}") }
+  code
+}
+
 fn main() -> u8 {
-  options = cli.read<Options>("tapnote") catch e { return cli.report(e) }
+  options = cli.read<Options>("tapnote", prints_help: false) catch e { return report_usage(e) }
   run(options.command) catch e {
     return match e {
       BadInput(bad) => io.report(1, "tapnote: {system.unquoted_line(bad.message)}")
