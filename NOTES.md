@@ -1,19 +1,7 @@
 # Notes
 
 ## Open questions
-SPEC.md is a brief, so these were decided here. The owner may want otherwise.
-- **What does the floor write?** Taken to be CSV lines of `time,foot,strength`: Unix seconds with up
-  to six decimals, `L` or `R`, and a whole number from 0 to 65535.
-- **How much may a strength change?** The brief only says that soft taps are rounded more finely.
-  Strengths under 16 are exact, and the others move by at most a sixteenth.
-- **What is a phrase?** A run of strikes with no pause of over 1.5 s. A run of more than 192
-  strikes is cut at a wide gap.
-- **Should a notebook grow?** The brief doesn't ask for adding to one, so each log gets its own.
-- **Will notebooks come from strangers?** Taken to be no, so there's no limit on the memory that one
-  may ask for. A forged phrase with a pause of centuries makes `grid` run out.
-- **Does the year 5138 matter?** A strike within the tolerance of 10^11 seconds can be restored just
-  past that limit, and then its text can't be packed again. Stopping it at the limit would change
-  how such a notebook restores, against rule 8.
+None.
 
 ## Rules that must always hold
 1. Every strike comes back, on the same foot and in the same order.
@@ -39,6 +27,8 @@ SPEC.md is a brief, so these were decided here. The owner may want otherwise.
   to that unit.
 - Strikes that were logged with the same strength come back with the same strength.
 - Strikes that are closer than twice the tolerance may come back just one such unit apart.
+- A phrase is a run of strikes with no pause of over 1.5 s. A run of more than 192 strikes is cut at
+  a wide gap.
 - A phrase of under four strikes gets no search for a beat. When a beat and free timing cost just
   the same, free timing is used.
 - A beat opens at 40 to 300 a minute, and is whole or in straight or swung eighths, triplets,
