@@ -1,4 +1,3 @@
-import arrays
 import ./chapter { Chapter }
 import ./practice { time_step, time_step_spots }
 import ./strikes { time_limit }
@@ -149,7 +148,8 @@ test "every figure counts toward the swing just as its row says" {
   next: List<Drawn> = each([], [on_beat], [off_beat], [rest, on_beat], [swung, on_beat])
   crowd = each(1, 2)
   for struck in 0..1 << division.slots {
-    counts: [Crowd; 6] = arrays.map([0, 1, 2, 3, 4, 5], slot => crowd * ((struck >> slot) & 1))
+    var counts: [Crowd; 6] = [0; 6]
+    for slot in 0..6 { counts[slot] = crowd * ((struck >> slot) & 1) }
     taps: List<(Foot, u16)> = [(:left, 9), (:right, 310), (:right, 170), (:left, 40), (:left, 95)]
     expect_swing_by_hand([Drawn { division, counts }] + next, taps)
   }
