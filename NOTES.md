@@ -10,11 +10,18 @@ None.
 4. A phrase uses free timing whenever that takes fewer bits than the best beat that was found.
 5. My soft taps are rounded more finely than my loud ones, and a louder tap never comes back softer
    than a quieter one.
-6. A damaged notebook is refused, and never restored as some other dance.
-7. Packing never destroys a file that I already have.
+6. A damaged notebook is refused by every command, whichever days I ask for, and never restored as
+   some other dance.
+7. Packing never destroys a file that I already have. Only `add` changes one, and only its notebook.
 8. A notebook that I saved, even an empty one, still restores the same after an upgrade.
-9. A `pack` that succeeds has stored at least one strike, and none from an unfinished line.
+9. A `pack` that succeeds has stored at least one strike. No strike comes from an unfinished line.
 10. A phrase's swing depends only on its own grid and restored times.
+11. Adding never loses or changes a strike that's already in the notebook, however often I add, and
+    old phrases keep their grids.
+12. An `add` that succeeds has saved every strike that it didn't skip, with all of `pack`'s
+    promises, across the join too. It skips only strikes that match the notebook's last ones.
+13. After a refusal, a crash or a full disk, a notebook is as it was or has the whole addition. Adds
+    that run at once act as if they took turns.
 
 ## Other rules
 - A log's times have to be below 10^11 seconds. Blank lines, even with spaces or tabs, and
@@ -23,12 +30,15 @@ None.
 - A last line with no newline is reported as maybe cut short, whatever else is wrong with it. A CR
   alone isn't a newline, even after a header.
 - Byte-order marks at the start of any line are ignored, so that logs can be joined end to end.
-- Restored times have as many decimals as the log's longest had, and the tolerance is rounded down
-  to that unit.
+- Restored times have as many decimals as the longest in any log that gave the notebook a strike,
+  even if that line was skipped. A strike is stored with the decimals that the notebook has once
+  it's in, and the tolerance is rounded down to that unit. The overlap and `days` go by the
+  tolerance as I chose it, to the microsecond.
+- `add` reads its log before it looks at the notebook, so if both are bad, it reports the log.
 - Strikes that were logged with the same strength come back with the same strength.
 - Strikes that are closer than twice the tolerance may come back just one such unit apart.
 - A phrase is a run of strikes with no pause of over 1.5 s. A run of more than 192 strikes is cut at
-  a wide gap.
+  a wide gap. Added strikes begin a new phrase, however short the pause.
 - A phrase of under four strikes gets no search for a beat. When a beat and free timing cost just
   the same, free timing is used.
 - A beat opens at 40 to 300 a minute, and is whole or in straight or swung eighths, triplets,
@@ -39,5 +49,7 @@ None.
   or sixteenths, prints none.
 - In a grid, loud and soft are relative to the phrase's median strength.
 - `--from` and `--to` include their days, and go by when a phrase starts, in the local time zone.
-  `--from` after `--to` is a bad command line, and equal days are fine.
+  `--from` after `--to` is a bad command line, and equal days are fine. They work alike for `grid`,
+  `restore` and `days`. Without them, `restore` doesn't look at the time zone.
+- Nothing is printed for a damaged notebook.
 - Packing to a file that already holds the very same notebook succeeds.
