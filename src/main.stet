@@ -1,16 +1,13 @@
 // The tapnote command. Only this module reads or writes anything.
 import cli
 import io
-import parallel
 import streams
 import system
 import time
 import zone
-import ./chapter { Chapter }
 import ./grid
 import ./notebook
 import ./strikes { Log, Places, Strike }
-import ./timeline { Precision }
 
 // No command replaces, changes or removes a file.
 claim never uses files except [files.read, io.save_new, io.sync, io.sync_parent]
@@ -152,26 +149,19 @@ fn restore(from: Path?) {
   print_log(log)
 }
 
-fn draw(part: Chapter, precision: Precision, days: grid.Days) -> List<u8> {
-  var out = List<u8>()
-  part.each_phrase(precision, performance => grid.add_phrase(edit out, performance, days))
-  out
-}
-
 fn print_grids(from: Path?, options: Grid) {
   local = zone.local(system.time_zone()) catch e { fail BadInput { message: "{e}" } }
   days = grid.Days { zone: local, from: options.from, to: options.to }
   bytes = io.reader_or_stdin(from).read_all()
-  book = notebook.open(bytes) catch e { fail BadInput { message: "{e}" } }
+  pages = notebook.open(bytes).gather(List<u8>(), (edit page, performance) => {
+    grid.add_phrase(edit page, performance, days)
+  }) catch e {
+    fail BadInput { message: "{e}" }
+  }
+
   io.with_stdout(add => {
     add(grid.legend)
-    for batch in book.chapters.chunks(8) {
-      pages = parallel.map(batch, part => draw(part, book.precision, days)) catch e {
-        fail BadInput { message: "{e}" }
-      }
-
-      for page in pages { add(page) }
-    }
+    for page in pages { add(page) }
   })
 }
 

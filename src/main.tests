@@ -287,6 +287,36 @@ test "any two days with practice print all the days between them, or are refused
   })
 }
 
+// The first day's chapter is sound in each of these, and all but the first have a right checksum.
+fn damaged_notebooks() -> List<List<u8>> {
+  days =
+    [0, 1, 2].map(day => Strike { time: 86_400 * day * strikes.second, foot: :left, strength: 1 })
+  sound = notebook.pack(Log { strikes: days }, 0, chapter_size: 1)
+
+  // There are seven bytes before the chapters, and each of these has its size in its second byte.
+  second = 7 + 2 + sound[8]
+  third = second + 2 + sound[second + 1]
+  end = sound.size - 4
+  swapped = concat([sound[..second], sound[third..end], sound[second..third]])
+  overcounted = concat([sound[..third], [100], sound[third + 1..end]])
+  sealed = [swapped, overcounted].map(bytes => concat([bytes, crc.crc32(0, bytes).le_bytes()]))
+  [concat([sound[..end - 1], [sound[end - 1] ^ 1], sound[end..]])] + sealed
+}
+
+test "every command refuses a damaged notebook, whichever days are asked for" with scenarios {
+  with_tool(() => {
+    for bytes in damaged_notebooks() {
+      write_file("book", bytes)
+      expect run_command("restore book") == failure(1, "the notebook is damaged")
+      for command in ["grid"] {
+        for days in ["", " --to 1970-01-01", " --from 2000-01-01"] {
+          expect run_command("{command} book{days}") == failure(1, "the notebook is damaged")
+        }
+      }
+    }
+  })
+}
+
 test "packing never replaces a file" with scenarios {
   with_tool(() => {
     expect run_command("pack log log").exit_code == 2 and read_file("log") == short_log

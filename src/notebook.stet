@@ -12,12 +12,12 @@ import crc
 import cursor
 import leb128
 import parallel
-import ./chapter { Chapter, is_rounding }
+import ./chapter { Chapter, Performance, is_rounding }
 import ./fidelity
 import ./phrase
 import ./range_coder { Damaged }
 import ./strength
-import ./strikes { Log, Places, Strike, are_whole_ticks, is_valid, tick_of, time_limit }
+import ./strikes { Log, Places, Strike, Time, are_whole_ticks, is_valid, tick_of, time_limit }
 import ./timeline { Precision, Tolerance }
 
 const magic = "TAP"
@@ -267,4 +267,35 @@ fn Notebook.decode(self) -> Log {
   }
 
   log
+}
+
+// Passes each phrase to `note`, with a page for its chapter that starts out `blank`, and returns
+// the pages. It reads all of the notebook, so it refuses whatever `unpack` would.
+pub fn Notebook.gather<Page: Copy>(
+  self,
+  blank: Page,
+  note: pure fn(edit Page, Performance),
+) -> List<Page> {
+  parts = parallel.map(@chapters, part => {
+    var page = copy blank, first: Time? = none, last = 0
+    part.each_phrase(@precision, performance => {
+      first = first else performance.strikes[0].time
+      last = performance.strikes[performance.strikes.size - 1].time
+      note(edit page, performance)
+    })
+
+    (page, first, last)
+  })
+
+  var pages = List<Page>(), latest = -1
+  for (page, first, last) in take parts {
+    if first is some(start) {
+      if start <= latest { fail Damaged {} }
+      latest = last
+    }
+
+    pages.push(page)
+  }
+
+  pages
 }

@@ -93,11 +93,17 @@ test "any changed byte, and any cut, is refused" {
   }
 }
 
+fn gathered(bytes: [u8]) -> List<Strike> {
+  pages = open(bytes).gather(List<Strike>(), (edit page, next) => page.extend(next.strikes))
+  pages.join([])
+}
+
 test "chapters that are swapped or repeated are refused, even with a right checksum" {
   book = open(sample_bytes)
   order: List<Int> = each([1, 0], [0, 0], [0, 1, 1])
   bytes = Notebook { ..book, chapters: order.map(at => book.chapters[at]) }.to_bytes()
   expect unpack(bytes) fails Damaged {}
+  expect gathered(bytes) fails Damaged {}
 }
 
 test "other files are told from damaged ones" {
@@ -112,6 +118,10 @@ test "damage that has a right checksum can't cause a panic or disorder" (changes
   for (at, byte) in changes { bytes[4 + Int(at) % (bytes.size - 4)] = byte }
   bytes.put_le32(crc.crc32(0, bytes))
   if restore(bytes) is some(log) { expect log.strikes.map(strike => strike.time).is_sorted() }
+
+  // Going by phrases refuses just the same notebooks.
+  by_phrases: List<Strike>? = gathered(bytes) catch _ { none }
+  expect by_phrases == restore(bytes)?.strikes
 }
 
 // Restoring depends on every constant of the pulse, the habits and the codes. This is a simulated
