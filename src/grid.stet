@@ -1,7 +1,7 @@
 // Prints phrases as rhythm grids, with a row for each foot.
 import time
-import zone { Zone }
 import ./beat { Beat, Division, Spot, period_of, whole_beat }
+import ./calendar { Days }
 import ./chapter { Performance }
 import ./strength
 import ./strikes { Foot, Strike, Time, second }
@@ -15,21 +15,9 @@ const free_width = 10
 const free_column = 50_000
 const free_cells_per_row = 5
 
-// Which phrases to print, by the day on which they start.
-pub data Days { zone: Zone, from: time.Date? = none, to: time.Date? = none }
-  where is_range(from, to)
-
-// Whether there's a day from one to the other. Either end may be open.
-pub fn is_range(from: time.Date?, to: time.Date?) -> Bool {
-  not (from is some(first) and to is some(last) and first.is_after(last))
-}
-
 pub fn add_phrase(edit out: List<u8>, performance: Performance, days: Days) {
   strikes = performance.strikes
-  start = days.zone.to_local(Moment.from_ms(strikes[0].time / 1000))
-  if days.from is some(from) and start.date.is_before(from) { return }
-  if days.to is some(to) and start.date.is_after(to) { return }
-
+  start = days.start_of(strikes) else return
   clock = time.TimeOfDay { ..start.time, ms: 0 }
   out.extend("\n{start.date} {clock}  {strikes.size.with_noun("strike", "strikes")}, ")
   if performance.beat is some(beat) {

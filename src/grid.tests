@@ -1,3 +1,4 @@
+import zone { Zone }
 import ./chapter { Chapter }
 import ./practice { time_step, time_step_spots }
 import ./strikes { time_limit }

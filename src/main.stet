@@ -5,9 +5,12 @@ import streams
 import system
 import time
 import zone
+import ./calendar { Days }
+import ./chapter { Performance }
 import ./grid
 import ./notebook
 import ./strikes { Log, Places, Strike }
+import ./timeline { Precision }
 
 // No command replaces, changes or removes a file.
 claim never uses files except [files.read, io.save_new, io.sync, io.sync_parent]
@@ -33,23 +36,23 @@ data Options { command: Command }
 
 type Command =
   | pack(log: cli.FileOrDash, notebook: cli.File, Pack)  // store a log of time,foot,strength lines
-  | restore(notebook: cli.FileOrDash)  // print the log that a notebook holds
-  | grid(notebook: cli.FileOrDash, Grid)  // print a notebook's phrases as rhythm grids
+  | restore(notebook: cli.FileOrDash, Dates)  // print the log that a notebook holds
+  | grid(notebook: cli.FileOrDash, Dates)  // print a notebook's phrases as rhythm grids
 
 data Pack {
   tolerance: Tolerance = 5ms,  // how far a restored strike may be from its logged time
 }
 
-data Grid {
+data Dates {
   from: time.Date?,  // leave out the days before this one
   to: time.Date?,    // leave out the days after this one
-} where grid.is_range(from, to), "--from is after --to"
+} where calendar.is_range(from, to), "--from is after --to"
 
 type Tolerance = Duration where 0s <= it <= 1s, "must be from 0s to 1s"
 
 Options is cli.Cli { command as "COMMAND" }
 Pack is cli.Cli { tolerance as "-t --tolerance" }
-Grid is cli.Cli { from as "--from DATE", to as "--to DATE" }
+Dates is cli.Cli { from as "--from DATE", to as "--to DATE" }
 
 // The input was read, but it's wrong.
 type BadInput { message: Text }
@@ -149,15 +152,35 @@ fn restore(from: Path?) {
   print_log(log)
 }
 
-fn print_grids(from: Path?, options: Grid) {
+fn local_days(dates: Dates) -> Days {
   local = zone.local(system.time_zone()) catch e { fail BadInput { message: "{e}" } }
-  days = grid.Days { zone: local, from: options.from, to: options.to }
+  Days { zone: local, from: dates.from, to: dates.to }
+}
+
+// Reads a notebook, and returns its precision and what `note` made of each chapter's phrases.
+fn read_phrases<Page: Copy + Owned>(
+  from: Path?,
+  blank: Page,
+  note: pure fn(edit Page, Performance),
+) -> (Precision, List<Page>) {
   bytes = io.reader_or_stdin(from).read_all()
-  pages = notebook.open(bytes).gather(List<u8>(), (edit page, performance) => {
+  book = notebook.open(bytes) catch e { fail BadInput { message: "{e}" } }
+  pages = book.gather(blank, note) catch e { fail BadInput { message: "{e}" } }
+  (book.precision, pages)
+}
+
+fn restore_days(from: Path?, days: Days) {
+  (precision, pages) = read_phrases(from, List<Strike>(), (edit page, performance) => {
+    if days.start_of(performance.strikes) is not none { page.extend(performance.strikes) }
+  })
+
+  print_log(Log { places: precision.places, strikes: pages.join([]) })
+}
+
+fn print_grids(from: Path?, days: Days) {
+  (_, pages) = read_phrases(from, List<u8>(), (edit page, performance) => {
     grid.add_phrase(edit page, performance, days)
-  }) catch e {
-    fail BadInput { message: "{e}" }
-  }
+  })
 
   io.with_stdout(add => {
     add(grid.legend)
@@ -168,8 +191,9 @@ fn print_grids(from: Path?, options: Grid) {
 fn run(command: Command) {
   match command {
     :pack(from, to, options) => pack(from.path(), to.path(), options.tolerance)
-    :restore(from) => restore(from.path())
-    :grid(from, options) => print_grids(from.path(), options)
+    :restore(from, Dates { from: none, to: none }) => restore(from.path())
+    :restore(from, dates) => restore_days(from.path(), local_days(dates))
+    :grid(from, dates) => print_grids(from.path(), local_days(dates))
   }
 }
 

@@ -287,6 +287,36 @@ test "any two days with practice print all the days between them, or are refused
   })
 }
 
+const header = "time,foot,strength\n"
+
+// The second phrase starts just before midnight in UTC, and ends after it.
+const three_days = "80000.0,L,1\n86399.5,R,2\n86400.5,L,3\n90000.0,R,4\n180000.0,L,5\n"
+
+test "restore picks whole phrases, by the local day on which each starts" with scenarios {
+  with_tool(() => {
+    expect run_command("pack - book -t 0s", input: three_days).exit_code == 0
+    expect run_command("restore book --to 1970-01-01")
+      == CommandResult { stdout: "{header}80000.0,L,1\n86399.5,R,2\n86400.5,L,3\n" }
+    expect run_command("restore book --from 1970-01-02 --to 1970-01-02").stdout
+      == "{header}90000.0,R,4\n"
+    expect run_command("TZ=JST-9 restore book --from 1970-01-03").stdout == "{header}180000.0,L,5\n"
+    expect run_command("TZ=JST-9 restore book --to 1970-01-01") == CommandResult { stdout: header }
+    expect run_command("restore - --from 1970-01-01", input: read_file_bytes("book") else []).stdout
+      == header + three_days
+    expect run_command("restore book --from 1970-01-02 --to 1970-01-01") == backward_days
+  })
+}
+
+test "restore only needs the time zone if it's asked for some days" with scenarios {
+  with_tool(() => {
+    expect run_command("pack log book -t 0s").exit_code == 0
+    expect run_command("TZ=No/Where restore book") == CommandResult { stdout: short_log }
+    refusal = run_command("TZ=No/Where grid book")
+    expect refusal.exit_code == 1
+    expect run_command("TZ=No/Where restore book --to 1970-01-01") == refusal
+  })
+}
+
 // The first day's chapter is sound in each of these, and all but the first have a right checksum.
 fn damaged_notebooks() -> List<List<u8>> {
   days =
@@ -307,8 +337,7 @@ test "every command refuses a damaged notebook, whichever days are asked for" wi
   with_tool(() => {
     for bytes in damaged_notebooks() {
       write_file("book", bytes)
-      expect run_command("restore book") == failure(1, "the notebook is damaged")
-      for command in ["grid"] {
+      for command in ["restore", "grid"] {
         for days in ["", " --to 1970-01-01", " --from 2000-01-01"] {
           expect run_command("{command} book{days}") == failure(1, "the notebook is damaged")
         }
