@@ -7,6 +7,7 @@ import time
 import zone
 import ./calendar { Days }
 import ./chapter { Performance }
+import ./diary
 import ./grid
 import ./notebook
 import ./strikes { Log, Places, Strike }
@@ -38,6 +39,7 @@ type Command =
   | pack(log: cli.FileOrDash, notebook: cli.File, Pack)  // store a log of time,foot,strength lines
   | restore(notebook: cli.FileOrDash, Dates)  // print the log that a notebook holds
   | grid(notebook: cli.FileOrDash, Dates)  // print a notebook's phrases as rhythm grids
+  | days(notebook: cli.FileOrDash, Dates)  // list how many strikes and phrases each day has
 
 data Pack {
   tolerance: Tolerance = 5ms,  // how far a restored strike may be from its logged time
@@ -188,12 +190,22 @@ fn print_grids(from: Path?, days: Days) {
   })
 }
 
+fn print_days(from: Path?, days: Days) {
+  (precision, pages) = read_phrases(from, List<diary.Entry>(), (edit page, performance) => {
+    start = days.start_of(performance.strikes) else return
+    page.push(diary.Entry { date: start.date, strike_count: performance.strikes.size })
+  })
+
+  io.with_stdout(add => add(diary.listing(precision.tolerance, pages.join([]))))
+}
+
 fn run(command: Command) {
   match command {
     :pack(from, to, options) => pack(from.path(), to.path(), options.tolerance)
     :restore(from, Dates { from: none, to: none }) => restore(from.path())
     :restore(from, dates) => restore_days(from.path(), local_days(dates))
     :grid(from, dates) => print_grids(from.path(), local_days(dates))
+    :days(from, dates) => print_days(from.path(), local_days(dates))
   }
 }
 

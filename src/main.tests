@@ -314,6 +314,63 @@ test "restore only needs the time zone if it's asked for some days" with scenari
     refusal = run_command("TZ=No/Where grid book")
     expect refusal.exit_code == 1
     expect run_command("TZ=No/Where restore book --to 1970-01-01") == refusal
+    expect run_command("TZ=No/Where days book") == refusal
+  })
+}
+
+test "days counts the strikes and phrases that start on each day" with scenarios {
+  with_tool(() => {
+    expect run_command("pack - book -t 500us", input: three_days).exit_code == 0
+    expect run_command("days -", input: read_file_bytes("book") else []).stdout == """
+      tolerance 0.5ms
+      1970-01-01  3 strikes, 2 phrases
+      1970-01-02  1 strike, 1 phrase
+      1970-01-03  1 strike, 1 phrase
+      total  5 strikes, 4 phrases
+
+      """
+    expect run_command("TZ=JST-9 days book --to 1970-01-02").stdout
+      == "tolerance 0.5ms\n1970-01-02  4 strikes, 3 phrases\ntotal  4 strikes, 3 phrases\n"
+    expect run_command("days book --from 1970-01-04")
+      == CommandResult { stdout: "tolerance 0.5ms\ntotal  0 strikes, 0 phrases\n" }
+    expect run_command("days book --from 1970-01-02 --to 1970-01-01") == backward_days
+  })
+}
+
+// In this zone, 00:30 on 1970-01-11 is followed by 23:30 on the day before.
+const falls_back = "TZ=AAA0BBB,J2/0,J11/0:30"
+
+test "a day that comes around again has one line, in order of date" with scenarios {
+  with_tool(() => {
+    log = "860400,L,1\n862800,R,2\n863000,L,3\n864600,R,4\n"
+    expect run_command("pack - book -t 0s", input: log).exit_code == 0
+    expect run_command("{falls_back} days book").stdout.lines()[1..] == [
+      "1970-01-10  2 strikes, 2 phrases",
+      "1970-01-11  2 strikes, 2 phrases",
+      "total  4 strikes, 4 phrases",
+    ]
+    expect run_command("{falls_back} restore book --from 1970-01-11").stdout
+      == "{header}860400,L,1\n864600,R,4\n"
+  })
+}
+
+test "restore, grid and days agree on what each day has" with scenarios {
+  zone_name = each("UTC0", "JST-9", "PST8")
+  with_tool(() => {
+    write_file("book", saved_bytes("hundredths"))
+    lines = run_command("TZ={zone_name} days book").stdout.lines().map(line => "{line}")
+    var restored: Text = header
+    for line in lines[1..lines.size - 1] {
+      day = "book --from {line[..10]} --to {line[..10]}"
+      log = run_command("TZ={zone_name} restore {day}").stdout
+      phrase_count = run_command("TZ={zone_name} grid {day}").stdout.count("\n{line[..10]}")
+      expect line[12..]
+        == "{(log.count("\n") - 1).with_noun("strike")}, {phrase_count.with_noun("phrase")}"
+      restored.add(log[header.size..])
+    }
+
+    expect lines.size > 3 and lines[lines.size - 1].starts_with("total  1,702 strikes, ")
+    expect restored == run_command("restore book").stdout
   })
 }
 
@@ -337,7 +394,7 @@ test "every command refuses a damaged notebook, whichever days are asked for" wi
   with_tool(() => {
     for bytes in damaged_notebooks() {
       write_file("book", bytes)
-      for command in ["restore", "grid"] {
+      for command in ["restore", "grid", "days"] {
         for days in ["", " --to 1970-01-01", " --from 2000-01-01"] {
           expect run_command("{command} book{days}") == failure(1, "the notebook is damaged")
         }
@@ -391,9 +448,13 @@ table Saved    | strike_count: Int | log_crc: u32 | grid_crc: u32 {
   two_chapters | 263_203           | 0xbe1744dc   | 0x9a445c15
 }
 
-fn printed_from_saved(command: Str, name: Str) -> Text {
+fn saved_bytes(name: Str) -> List<u8> {
   file = saved_notebooks.first_where(file => file.0 == "{name}.tap") else panic("it's embedded")
-  result = run_command("{command} -", input: file.1)
+  file.1
+}
+
+fn printed_from_saved(command: Str, name: Str) -> Text {
+  result = run_command("{command} -", input: saved_bytes(name))
   expect result.exit_code == 0 and result.stderr == ""
   result.stdout
 }
@@ -412,6 +473,7 @@ test "an empty notebook, which `pack` used to make, still restores and draws" wi
   with_tool(() => {
     expect printed_from_saved("restore", "empty") == "time,foot,strength\n"
     expect printed_from_saved("grid", "empty") == grid.legend
+    expect printed_from_saved("days", "empty") == "tolerance 5ms\ntotal  0 strikes, 0 phrases\n"
   })
 }
 

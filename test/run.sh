@@ -30,5 +30,6 @@ grep -q '^packed 3 strikes' out
 # Everything else that prints does the same.
 expect_lost_output restore book.tap
 expect_lost_output grid book.tap
+expect_lost_output days book.tap
 expect_lost_output --help
 expect_lost_output pack --help
