@@ -12,7 +12,7 @@ import ./strength
 import ./strikes { Strike, are_valid, are_whole_ticks, tick_of }
 import ./timeline { Precision }
 
-pub data Chapter { strike_count: Size, bytes: [u8] }
+pub data Chapter { precision: Precision, strike_count: Size, bytes: List<u8> }
 
 // All that has been written and learned so far. A copy can try a phrase without committing to it.
 type Writer {
@@ -126,9 +126,10 @@ spec fn are_cheapest(phrases: [Phrase], logged: [Strike], precision: Precision) 
     and state.is_cheapest(last, own, time_before(logged, start, -1), search.find_beats(own, dancer))
 }
 
-pub fn encode(strikes: [Strike], precision: Precision) -> List<u8> {
+pub fn encode(strikes: [Strike], precision: Precision) -> Chapter {
   proved require are_valid(strikes, precision.places)
-  claim is_coding_of(result, strikes, precision)
+  claim result.precision == precision, result.strike_count == strikes.size
+  claim result.is_coding_of(strikes)
 
   var writer = Writer.new(precision), bytes = List<u8>(), at = 0
   while at < strikes.size {
@@ -146,8 +147,9 @@ pub fn encode(strikes: [Strike], precision: Precision) -> List<u8> {
   }
 
   writer.encoder.finish(edit bytes)
-  proof has_coded(writer, bytes, strikes, precision)
-  bytes
+  chapter = Chapter { precision, strike_count: strikes.size, bytes }
+  proof has_coded(writer, chapter, strikes)
+  chapter
 }
 
 // A restored phrase, with the length of its last beat.
@@ -156,16 +158,19 @@ pub data Performance { strikes: [Strike], beat: Beat?, closing_period: Int? }
 // All that has been read and learned so far, and how many strikes are left.
 type Reader { performer: Performer, code: PhraseCode, decoder: Decoder, left: Size }
 
-fn Reader.new(chapter: Chapter, precision: Precision) -> Reader {
-  claim if succeeds { result.performer.timeline.tick == tick_of(precision.places) }
+fn Reader.new(chapter: Chapter) -> Reader {
+  claim if succeeds {
+    result.performer.timeline.tick == tick_of(chapter.precision.places)
+  }
+
   claim if Span.first().holds(chapter.bytes) {
     succeeds
-      and result.state() == state_after([], precision)
+      and result.state() == state_after([], chapter.precision)
       and result.decoder.bytes == chapter.bytes
       and result.left == chapter.strike_count
   }
 
-  performer = Performer.new(precision)
+  performer = Performer.new(chapter.precision)
   code = PhraseCode.new(performer.timeline.step())
   Reader { performer, code, decoder: Decoder.new(chapter.bytes), left: chapter.strike_count }
 }
@@ -188,8 +193,8 @@ fn Reader.read_phrase(edit self, edit strikes: List<Strike>) -> (Beat?, Int?) {
   (take next.beat, closing_period)
 }
 
-pub fn Chapter.each_phrase(self, precision: Precision, visit: fn(Performance)) {
-  var reader = Reader.new(self, precision), strikes = List<Strike>()
+pub fn Chapter.each_phrase(self, visit: fn(Performance)) {
+  var reader = Reader.new(self), strikes = List<Strike>()
   while reader.left > 0 {
     strikes.clear()
     (beat, closing_period) = reader.read_phrase(edit strikes)
@@ -199,36 +204,34 @@ pub fn Chapter.each_phrase(self, precision: Precision, visit: fn(Performance)) {
   reader.decoder.finish()
 }
 
-pub fn Chapter.decode(self, precision: Precision) -> List<Strike> {
+pub fn Chapter.decode(self) -> List<Strike> {
   claim never panics
   claim terminates
-  claim if succeeds { are_whole_ticks(result, precision.places) }
-  claim if @is_readable(precision) { succeeds }
+  claim if succeeds { are_whole_ticks(result, @precision.places) }
+  claim if @is_readable() { succeeds }
   claim every phrases: List<Phrase> {
-    if @spells(phrases, precision) { succeeds and result == strikes_in(phrases, precision) }
+    if @spells(phrases) { succeeds and result == strikes_in(phrases, @precision) }
   }
 
-  var reader = Reader.new(self, precision), strikes = List<Strike>()
+  var reader = Reader.new(self), strikes = List<Strike>()
   spec var count = 0
   while reader.left > 0 {
-    invariant reader.performer.timeline.tick == tick_of(precision.places)
-    invariant are_whole_ticks(strikes, precision.places)
+    invariant reader.performer.timeline.tick == tick_of(@precision.places)
+    invariant are_whole_ticks(strikes, @precision.places)
     invariant reader.decoder.bytes == @bytes
     invariant every phrases: List<Phrase> {
-      if @spells(phrases, precision) {
+      if @spells(phrases) {
         0 <= count <= phrases.size
           and reader.left == @strike_count - strikes.size
-          and reader.state() == state_after(phrases[..count], precision)
-          and strikes == strikes_in(phrases[..count], precision)
+          and reader.state() == state_after(phrases[..count], @precision)
+          and strikes == strikes_in(phrases[..count], @precision)
       }
     }
 
     prove every phrases: List<Phrase> {
-      if @spells(phrases, precision) and count < phrases.size {
-        @comes_next(phrases, count, precision)
-      }
+      if @spells(phrases) and count < phrases.size { @comes_next(phrases, count) }
     } by {
-      next_is_spelled(self, phrases, count, precision)
+      next_is_spelled(self, phrases, count)
     }
 
     _ = reader.read_phrase(edit strikes)
@@ -236,11 +239,9 @@ pub fn Chapter.decode(self, precision: Precision) -> List<Strike> {
   }
 
   prove every phrases: List<Phrase> {
-    if @spells(phrases, precision) and count < phrases.size {
-      @comes_next(phrases, count, precision)
-    }
+    if @spells(phrases) and count < phrases.size { @comes_next(phrases, count) }
   } by {
-    next_is_spelled(self, phrases, count, precision)
+    next_is_spelled(self, phrases, count)
   }
 
   reader.decoder.finish()

@@ -9,8 +9,7 @@ test "with no tolerance, soft strikes come back exactly" (taps: List<(u32, Foot,
   }
 
   precision = Precision { places: 6, tolerance: 0 }
-  bytes = encode(strikes, precision)
-  expect Chapter { strike_count: strikes.size, bytes }.decode(precision) == strikes
+  expect encode(strikes, precision).decode() == strikes
 }
 
 const five_ms = Precision { places: 3, tolerance: 5_000 }
@@ -46,5 +45,5 @@ test "a beat never makes a phrase longer than free timing would, in real bytes" 
 test "an hour of a drill takes under four bits a strike" {
   strikes =
     List.filled_by(60, minute => time_step(60_000 * (minute + 1), 8, 500.0, 0.5, 6.0)).join([])
-  expect 8 * encode(strikes, five_ms).size < 4 * strikes.size
+  expect 8 * encode(strikes, five_ms).bytes.size < 4 * strikes.size
 }

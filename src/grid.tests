@@ -1,5 +1,5 @@
 import zone { Zone }
-import ./chapter { Chapter }
+import ./chapter
 import ./practice { time_step, time_step_spots }
 import ./strikes { time_limit }
 import ./timeline { Precision, Tolerance }
@@ -65,8 +65,7 @@ test "every strike that's restored is drawn once, on its foot's row" (
 
   strikes.sort_by(strike => strike.time)
   precision = Precision { places: 3, tolerance }
-  bytes = chapter.encode(strikes, precision)
-  Chapter { strike_count: strikes.size, bytes }.each_phrase(precision, performance => {
+  chapter.encode(strikes, precision).each_phrase(performance => {
     text = printed(performance.strikes, performance.beat, performance.closing_period)
     for foot in Foot.all {
       marks = marks_of(text, foot)

@@ -1,9 +1,12 @@
 // The notebook file. Its numbers are LEB128 varints, apart from the checksum.
 //
 //   "TAP" and a version byte
-//   the decimal places of the log's times, the tolerance in microseconds, the number of chapters
-//   for each chapter: its number of strikes, its size in bytes, and those bytes
+//   the decimal places of the restored times, the tolerance in microseconds, the number of chapters
+//   for each chapter: its own decimal places (in version 2), its number of strikes, its size in
+//     bytes, and those bytes
 //   a little-endian CRC-32 of all that
+//
+// Version 2 is only written if some chapter has fewer decimals than the notebook.
 //
 // Chapters are independent, so they're packed and restored on all cores.
 part proofs/notebook
@@ -21,7 +24,8 @@ import ./strikes { Log, Places, Strike, Time, are_whole_ticks, is_valid, tick_of
 import ./timeline { Precision, Tolerance }
 
 const magic = "TAP"
-const version: u8 = 1
+const uniform_version: u8 = 1
+const mixed_version: u8 = 2
 
 // Long enough that learning the dancer afresh costs very little.
 const usual_chapter_size = 1 << 18
@@ -36,6 +40,16 @@ Foreign is Shown {
 }
 
 pub data Notebook { precision: Precision, chapters: List<Chapter> }
+  where every part in chapters { fits(part, precision) }
+
+// A chapter's times depend on its decimals, so it keeps them when the notebook gets more.
+fn fits(part: Chapter, precision: Precision) -> Bool {
+  part.precision.tolerance == precision.tolerance and part.precision.places <= precision.places
+}
+
+fn Notebook.is_mixed(self) -> Bool {
+  @chapters.any(part => part.precision.places != @precision.places)
+}
 
 // Whether these bytes hold this log, with each phrase written in the cheapest way that was found.
 pub spec fn is_notebook_of(bytes: [u8], log: Log, tolerance: Tolerance) -> Bool {
@@ -88,12 +102,8 @@ fn encode(log: Log, tolerance: Tolerance, chapter_size: Size) -> List<u8> {
 
   precision = Precision { places: log.places, tolerance }
   parts = split(log.strikes, tolerance, chapter_size)
-  coded = parallel.map(parts, ((start, end)) => chapter.encode(log.strikes[start..end], precision))
-  chapters = List.filled_by(parts.size, at => Chapter {
-    strike_count: parts[at].1 - parts[at].0,
-    bytes: coded[at],
-  })
-
+  chapters =
+    parallel.map(parts, ((start, end)) => chapter.encode(log.strikes[start..end], precision))
   notebook = Notebook { precision, chapters }
   proof parts_are_chapters(notebook, log.strikes, parts)
   notebook.to_bytes()
@@ -102,13 +112,15 @@ fn encode(log: Log, tolerance: Tolerance, chapter_size: Size) -> List<u8> {
 fn Notebook.to_bytes(self) -> List<u8> {
   claim result == @file()
 
-  var out = concat([magic, [version]])
+  is_mixed = @is_mixed()
+  var out = concat([magic, [if is_mixed { mixed_version } else { uniform_version }]])
   leb128.put(edit out, u64(@precision.places))
   leb128.put(edit out, u64(@precision.tolerance))
   leb128.put(edit out, u64(@chapters.size))
   for at, part in @chapters {
-    invariant out == magic.bytes + [version] + @heading() + @chapters[..at].flat_map(chapter_bytes)
+    invariant out == magic.bytes + [@version()] + @heading() + bytes_of(@chapters[..at], is_mixed)
 
+    if is_mixed { leb128.put(edit out, u64(part.precision.places)) }
     leb128.put(edit out, u64(part.strike_count))
     cursor.put_length_prefixed(edit out, part.bytes)
   }
@@ -153,15 +165,18 @@ pub fn open(bytes: [u8]) -> Notebook {
 
   after_magic = bytes.strip_prefix(magic) else fail Foreign.not_a_notebook
   if after_magic.size < 5 { fail Damaged {} }
-  if after_magic[0] != version { fail Foreign.unknown_version }
+  version = after_magic[0]
+  if version != uniform_version and version != mixed_version { fail Foreign.unknown_version }
   end = bytes.size - 4
   if bytes.load_le32(end) != crc.crc32(0, bytes[..end]) { fail Damaged {} }
-  read_contents(bytes[magic.size + 1..end]) catch _ { fail Damaged {} }
+  read_contents(bytes[magic.size + 1..end], version == mixed_version) catch _ { fail Damaged {} }
 }
 
-fn read_contents(bytes: [u8]) -> Notebook {
+fn read_contents(bytes: [u8], is_mixed: Bool) -> Notebook {
   claim every notebook: Notebook {
-    if bytes == notebook.contents() { succeeds and result == notebook }
+    if bytes == notebook.contents() and is_mixed == notebook.is_mixed() {
+      succeeds and result == notebook
+    }
   }
 
   var reader = cursor.new(bytes), chapters = List<Chapter>()
@@ -170,16 +185,19 @@ fn read_contents(bytes: [u8]) -> Notebook {
   count = reader.varint_size()
   for at in 0..count {
     invariant every notebook: Notebook {
-      if bytes == notebook.contents() {
+      if bytes == notebook.contents() and is_mixed == notebook.is_mixed() {
         Precision { places, tolerance } == notebook.precision
           and count == notebook.chapters.size
           and chapters == notebook.chapters[..at]
-          and reader.rest == notebook.chapters[at..].flat_map(chapter_bytes)
+          and reader.rest == bytes_of(notebook.chapters[at..], is_mixed)
       }
     }
 
+    own_places = if is_mixed { reader.varint_size() } else { places }
+    if own_places > places { fail Damaged {} }
+    precision = Precision { places: own_places, tolerance }
     strike_count = reader.varint_size()
-    chapters.push(Chapter { strike_count, bytes: reader.length_prefixed() })
+    chapters.push(Chapter { precision, strike_count, bytes: reader.length_prefixed() })
   }
 
   if not reader.is_at_end() { fail Damaged {} }
@@ -204,19 +222,17 @@ pub fn unpack(bytes: [u8]) -> Log {
   open(bytes).decode()
 }
 
-fn decode_each(chapters: [Chapter], precision: Precision) -> List<List<Strike>> {
-  claim if (every part in chapters { part.is_readable(precision) }) { succeeds }
+fn decode_each(chapters: [Chapter]) -> List<List<Strike>> {
+  claim if (every part in chapters { part.is_readable() }) { succeeds }
   claim if succeeds {
     result.size == chapters.size and every at, part in chapters {
-      are_whole_ticks(result[at], precision.places) and every logged: List<Strike> {
-        if part.is_coding_of(logged, precision) {
-          is_rounding(logged, result[at], precision.tolerance)
-        }
+      are_whole_ticks(result[at], part.precision.places) and every logged: List<Strike> {
+        if part.is_coding_of(logged) { is_rounding(logged, result[at], part.precision.tolerance) }
       }
     }
   }
 
-  parallel.map(chapters, part => part.decode(precision))
+  parallel.map(chapters, part => part.decode())
 }
 
 fn Notebook.decode(self) -> Log {
@@ -230,7 +246,7 @@ fn Notebook.decode(self) -> Log {
     }
   }
 
-  parts = decode_each(@chapters, @precision)
+  parts = decode_each(@chapters)
   var log = Log { places: @precision.places }
   log.strikes.reserve(parts.sum(part => part.size))
   for at, part in take parts {
@@ -278,7 +294,7 @@ pub fn Notebook.gather<Page: Copy>(
 ) -> List<Page> {
   parts = parallel.map(@chapters, part => {
     var page = copy blank, first: Time? = none, last = 0
-    part.each_phrase(@precision, performance => {
+    part.each_phrase(performance => {
       first = first else performance.strikes[0].time
       last = performance.strikes[performance.strikes.size - 1].time
       note(edit page, performance)

@@ -45,13 +45,13 @@ pub spec fn strikes_in(phrases: [Phrase], precision: Precision) -> [Strike] {
 }
 
 // Whether the chapter is just these phrases.
-pub spec fn Chapter.spells(self, phrases: [Phrase], precision: Precision) -> Bool {
-  state_after(phrases, precision).span.ends_in(@bytes)
-    and strikes_in(phrases, precision).size == @strike_count
+pub spec fn Chapter.spells(self, phrases: [Phrase]) -> Bool {
+  state_after(phrases, @precision).span.ends_in(@bytes)
+    and strikes_in(phrases, @precision).size == @strike_count
 }
 
-pub spec fn Chapter.is_readable(self, precision: Precision) -> Bool {
-  any phrases: List<Phrase> { @spells(phrases, precision) }
+pub spec fn Chapter.is_readable(self) -> Bool {
+  any phrases: List<Phrase> { @spells(phrases) }
 }
 
 // ## Writing
@@ -76,16 +76,12 @@ pub spec fn is_rounding(logged: [Strike], restored: [Strike], tolerance: Int) ->
   }
 }
 
-pub spec fn Chapter.is_coding_of(self, logged: [Strike], precision: Precision) -> Bool {
+pub spec fn Chapter.is_coding_of(self, logged: [Strike]) -> Bool {
   any phrases: List<Phrase> {
-    @spells(phrases, precision)
-      and is_rounding(logged, strikes_in(phrases, precision), precision.tolerance)
-      and are_cheapest(phrases, logged, precision)
+    @spells(phrases)
+      and is_rounding(logged, strikes_in(phrases, @precision), @precision.tolerance)
+      and are_cheapest(phrases, logged, @precision)
   }
-}
-
-spec fn is_coding_of(bytes: [u8], logged: [Strike], precision: Precision) -> Bool {
-  Chapter { strike_count: logged.size, bytes }.is_coding_of(logged, precision)
 }
 
 // Whether this is the writer that was `before`, with one more phrase for these strikes.
@@ -118,10 +114,14 @@ proof fn writes_on(
   claim writer.has_written(done + next, precision)
 }
 
-proof fn has_coded(writer: Writer, bytes: [u8], logged: [Strike], precision: Precision) {
-  require writer.has_written(logged, precision), writer.encoder.span().ends_in(bytes)
+proof fn has_coded(writer: Writer, chapter: Chapter, logged: [Strike]) {
+  spec precision = chapter.precision
+
+  require writer.has_written(logged, precision), writer.encoder.span().ends_in(chapter.bytes)
+  require chapter.strike_count == logged.size
   require are_cheapest(writer.phrases, logged, precision)
-  claim is_coding_of(bytes, logged, precision)
+
+  claim chapter.is_coding_of(logged)
 
   restored = strikes_in(writer.phrases, precision)
   prove every at in 0..logged.size { keeps_strike(logged, restored, precision.tolerance, at) } by {
@@ -143,16 +143,16 @@ proof fn earlier_phrases(phrases: [Phrase], count: Int, precision: Precision) {
   }
 }
 
-spec fn Chapter.comes_next(self, phrases: [Phrase], count: Int, precision: Precision) -> Bool {
+spec fn Chapter.comes_next(self, phrases: [Phrase], count: Int) -> Bool {
   require 0 <= count < phrases.size
 
-  state_after(phrases[..count], precision).after(phrases[count]).span.holds(@bytes)
-    and strikes_in(phrases[..count], precision).size + phrases[count].notes.size <= @strike_count
+  state_after(phrases[..count], @precision).after(phrases[count]).span.holds(@bytes)
+    and strikes_in(phrases[..count], @precision).size + phrases[count].notes.size <= @strike_count
 }
 
-proof fn next_is_spelled(chapter: Chapter, phrases: [Phrase], count: Int, precision: Precision) {
-  require chapter.spells(phrases, precision), 0 <= count < phrases.size
-  claim chapter.comes_next(phrases, count, precision)
+proof fn next_is_spelled(chapter: Chapter, phrases: [Phrase], count: Int) {
+  require chapter.spells(phrases), 0 <= count < phrases.size
+  claim chapter.comes_next(phrases, count)
 
-  earlier_phrases(phrases, count + 1, precision)
+  earlier_phrases(phrases, count + 1, chapter.precision)
 }

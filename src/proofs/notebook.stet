@@ -2,8 +2,19 @@ part of notebook
 
 // ## The file
 
-spec fn chapter_bytes(part: Chapter) -> List<u8> {
-  leb128.encoding(part.strike_count) + leb128.encoding(part.bytes.size) + part.bytes
+spec fn chapter_bytes(part: Chapter, is_mixed: Bool) -> [u8] {
+  (if is_mixed { leb128.encoding(part.precision.places) } else { [] })
+    + leb128.encoding(part.strike_count)
+    + leb128.encoding(part.bytes.size)
+    + part.bytes
+}
+
+spec fn bytes_of(chapters: [Chapter], is_mixed: Bool) -> [u8] {
+  chapters.flat_map(part => chapter_bytes(part, is_mixed))
+}
+
+spec fn Notebook.version(self) -> u8 {
+  if @is_mixed() { mixed_version } else { uniform_version }
 }
 
 spec fn Notebook.heading(self) -> [u8] {
@@ -12,10 +23,10 @@ spec fn Notebook.heading(self) -> [u8] {
     + leb128.encoding(@chapters.size)
 }
 
-spec fn Notebook.contents(self) -> [u8] { @heading() + @chapters.flat_map(chapter_bytes) }
+spec fn Notebook.contents(self) -> [u8] { @heading() + bytes_of(@chapters, @is_mixed()) }
 
 spec fn Notebook.file(self) -> [u8] {
-  checked = magic.bytes + [version] + @contents()
+  checked = magic.bytes + [@version()] + @contents()
   sum = crc.crc32_of(0, checked)
   checked + [u8.wrap(sum), u8.wrap(sum >> 8), u8.wrap(sum >> 16), u8.wrap(sum >> 24)]
 }
@@ -48,7 +59,8 @@ spec fn Notebook.is_coding_of(self, logged: [Strike]) -> Bool {
     (start, end) = (@start_of(at), @start_of(at + 1))
     start < end <= logged.size
       and may_cut(logged, start, @precision.tolerance)
-      and part.is_coding_of(logged[start..end], @precision)
+      and part.precision == @precision
+      and part.is_coding_of(logged[start..end])
   }
 }
 
@@ -57,7 +69,8 @@ proof fn parts_are_chapters(notebook: Notebook, logged: [Strike], parts: [(Size,
   require notebook.chapters.size == parts.size
   require every at, (start, end) in parts {
     notebook.chapters[at].strike_count == end - start
-      and notebook.chapters[at].is_coding_of(logged[start..end], notebook.precision)
+      and notebook.chapters[at].precision == notebook.precision
+      and notebook.chapters[at].is_coding_of(logged[start..end])
   }
 
   claim notebook.is_coding_of(logged)
