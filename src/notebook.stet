@@ -17,10 +17,13 @@ import leb128
 import parallel
 import ./chapter { Chapter, Performance, is_rounding }
 import ./fidelity
+import ./overlap
 import ./phrase
 import ./range_coder { Damaged }
 import ./strength
-import ./strikes { Log, Places, Strike, Time, are_whole_ticks, is_valid, tick_of, time_limit }
+import ./strikes {
+  Log, Places, Strike, Time, are_valid, are_whole_ticks, is_valid, tick_of, time_limit,
+}
 import ./timeline { Precision, Tolerance }
 
 const magic = "TAP"
@@ -80,6 +83,46 @@ pub fn pack(log: Log, tolerance: Tolerance, chapter_size: Size = usual_chapter_s
   bytes
 }
 
+// A notebook after an `add`, and how many of the log's strikes it already had.
+pub data Addition { bytes: List<u8>, skipped: Size }
+
+pub fn add(bytes: [u8], log: Log, chapter_size: Size = usual_chapter_size) -> Addition {
+  require is_well_formed(log), chapter_size >= 1
+  proved require is_valid(log)
+
+  book = open(bytes)
+  stored = book.decode().strikes
+  skipped = overlap.size(stored, log.strikes, book.precision.tolerance)
+  added = log.strikes[skipped..]
+  if added.is_empty() { return Addition { bytes, skipped } }
+
+  grown = book.extended(added, max(book.precision.places, log.places), chapter_size).to_bytes()
+
+  // As in `pack`, this only guards against the machine or the toolchain.
+  is_sound = is_extension(grown, book, stored, added) catch _ { false }
+  if not is_sound { panic("a grown notebook doesn't match its log") }
+  Addition { bytes: grown, skipped }
+}
+
+fn Notebook.extended(self, added: [Strike], places: Places, chapter_size: Size) -> Notebook {
+  proved require places >= @precision.places, are_valid(added, places)
+
+  precision = Precision { ..@precision, places }
+  Notebook { precision, chapters: @chapters + encode_chapters(added, precision, chapter_size) }
+}
+
+// To save time, it restores from the old last chapter on, and only compares those before it.
+fn is_extension(bytes: [u8], book: Notebook, stored: [Strike], added: [Strike]) -> Bool {
+  grown = open(bytes)
+  kept = book.chapters.first_items(max(book.chapters.size - 1, 0))
+  if grown.chapters.first_items(kept.size) != kept { return false }
+
+  before = stored.last_items(book.chapters.last()?.strike_count else 0)
+  back = Notebook { ..grown, chapters: grown.chapters[kept.size..] }.decode().strikes
+  back.first_items(before.size) == before
+    and fidelity.is_faithful(added, back[before.size..], book.precision.tolerance)
+}
+
 fn restore(bytes: [u8]) -> Log? {
   unpack(bytes) catch _ { return none }
 }
@@ -101,12 +144,18 @@ fn encode(log: Log, tolerance: Tolerance, chapter_size: Size) -> List<u8> {
   claim is_notebook_of(result, log, tolerance)
 
   precision = Precision { places: log.places, tolerance }
-  parts = split(log.strikes, tolerance, chapter_size)
-  chapters =
-    parallel.map(parts, ((start, end)) => chapter.encode(log.strikes[start..end], precision))
-  notebook = Notebook { precision, chapters }
-  proof parts_are_chapters(notebook, log.strikes, parts)
-  notebook.to_bytes()
+  Notebook { precision, chapters: encode_chapters(log.strikes, precision, chapter_size) }.to_bytes()
+}
+
+fn encode_chapters(logged: [Strike], precision: Precision, chapter_size: Size) -> List<Chapter> {
+  proved require are_valid(logged, precision.places)
+  claim every part in result { part.precision == precision }
+  claim Notebook { precision, chapters: result }.is_coding_of(logged)
+
+  parts = split(logged, precision.tolerance, chapter_size)
+  chapters = parallel.map(parts, ((start, end)) => chapter.encode(logged[start..end], precision))
+  proof parts_are_chapters(Notebook { precision, chapters }, logged, parts)
+  chapters
 }
 
 fn Notebook.to_bytes(self) -> List<u8> {

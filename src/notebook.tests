@@ -1,3 +1,4 @@
+import ./beat { Beat }
 import ./practice { scramble, time_step }
 import ./strikes { Foot, format }
 
@@ -25,7 +26,10 @@ fn log_of(taps: [(Gap, Foot, u16)], places: Places) -> Log {
 
 // The brief's promises, written out again without the check that `pack` makes.
 fn expect_survives(log: Log, tolerance: Tolerance, chapter_size: Size = usual_chapter_size) {
-  back = unpack(pack(log, tolerance, chapter_size))
+  expect_matches(log, unpack(pack(log, tolerance, chapter_size)), tolerance)
+}
+
+fn expect_matches(log: Log, back: Log, tolerance: Tolerance) {
   expect back.places == log.places
   expect back.strikes.map(strike => strike.foot) == log.strikes.map(strike => strike.foot)
   expect back.strikes.map(strike => strike.time).is_sorted()
@@ -66,6 +70,55 @@ test "every strike survives on a beat, however sloppy" (
   expect_survives(Log { places: 3, strikes }, tolerance)
 }
 
+// All that a grid is drawn from.
+fn phrases_of(bytes: [u8]) -> List<(List<Strike>, Beat?, Int?)> {
+  pages = open(bytes).gather(List<(List<Strike>, Beat?, Int?)>(), (edit page, next) => {
+    page.push((next.strikes, next.beat, next.closing_period))
+  })
+
+  pages.join([])
+}
+
+// A log that starts with some of the strikes before it, and goes on just after the overlap.
+type Visit { repeated: u8, taps: List<(Gap, Foot, u16)>, has_beat: Bool, places: Places }
+
+test "however often I add, old phrases stay as they are and new strikes survive" (
+  visits: [Visit; 4],
+  tolerance: Tolerance,
+  chapter_size: u8,
+) {
+  var whole = Log {}, bytes = pack(whole, tolerance)
+  for visit in visits {
+    repeated = copy whole.strikes.last_items(visit.repeated)
+    places = if repeated.is_empty() { visit.places } else { max(visit.places, whole.places) }
+    tick = tick_of(places)
+    start = if unpack(bytes).strikes.last() is some(last) {
+      (last.time + tolerance + 1).round_up(tick)
+    } else {
+      0
+    }
+
+    var fresh = log_of(visit.taps.first_items(30), places).strikes
+    if visit.has_beat {
+      fresh.extend(time_step((fresh.last()?.time else 0) / 1000 + 100, 2, 500.0, 1.0, 6.0))
+    }
+
+    for edit strike in fresh { strike.time = start + strike.time.round_up(tick) }
+    log = Log { places, strikes: repeated + fresh }
+    addition = add(bytes, log, 1 + Int(chapter_size))
+    if not fresh.is_empty() {
+      whole = Log { places: max(places, whole.places), strikes: whole.strikes + fresh }
+    }
+
+    expect addition.skipped == repeated.size
+    expect_matches(whole, unpack(addition.bytes), tolerance)
+    old_phrases = phrases_of(bytes)
+    expect phrases_of(addition.bytes)[..old_phrases.size] == old_phrases
+    expect add(addition.bytes, log) == Addition { ..addition, skipped: log.strikes.size }
+    bytes = addition.bytes
+  }
+}
+
 // Has a chapter on a beat, and one in free timing.
 const sample_log = Log {
   places: 3,
@@ -73,6 +126,8 @@ const sample_log = Log {
 }
 
 const sample_bytes = pack(sample_log, 2_000, 40)
+
+const late_log = Log { places: 3, strikes: scramble(1_000_000, 5) }
 
 fn sample() -> List<u8> { sample_bytes }
 
@@ -104,6 +159,7 @@ test "chapters that are swapped or repeated are refused, even with a right check
   bytes = Notebook { ..book, chapters: order.map(at => book.chapters[at]) }.to_bytes()
   expect unpack(bytes) fails Damaged {}
   expect gathered(bytes) fails Damaged {}
+  expect add(bytes, late_log) fails Damaged {}
 }
 
 test "a notebook can have more decimals than its chapters, and only then is it version 2" {
