@@ -13,13 +13,20 @@ import ./notebook
 import ./strikes { Log, Places, Strike }
 import ./timeline { Precision }
 
-// No command replaces, changes or removes a file.
-claim never uses files except [files.read, io.save_new, io.sync, io.sync_parent]
+// Only `add` changes a file, and only its notebook.
+claim never uses files except [files.read, io.save_new, io.sync, io.sync_parent, io.update]
+claim never uses io.update except [add_log]
+
+claim before io.update(changed, _, _, _) {
+  any cli.read<Options>(_, _, _, _, _) returned options {
+    options.command is :add(_, asked) and changed == asked.path()
+  }
+}
 
 // A command only prints in a way that fails if the output is lost. The help is left to cli.
 claim never uses Stdout except [io.with_stdout, cli.read, cli.report]
 
-// All that's ever saved is a notebook of the log that was read, at the tolerance that was asked
+// A new file is only ever a notebook of the log that was read, at the tolerance that was asked
 // for, and with at least one strike.
 claim before io.save_new(_, saved, _) {
   any notebook.pack(log, tolerance, _) returned packed {
@@ -37,6 +44,7 @@ data Options { command: Command }
 
 type Command =
   | pack(log: cli.FileOrDash, notebook: cli.File, Pack)  // store a log of time,foot,strength lines
+  | add(log: cli.FileOrDash, notebook: cli.File)  // add a log's new strikes to a notebook
   | restore(notebook: cli.FileOrDash, Dates)  // print the log that a notebook holds
   | grid(notebook: cli.FileOrDash, Dates)  // print a notebook's phrases as rhythm grids
   | days(notebook: cli.FileOrDash, Dates)  // list how many strikes and phrases each day has
@@ -111,6 +119,21 @@ fn pack(from: Path?, to: Path, tolerance: Tolerance) {
   save(to, bytes)
   count = log.strikes.size.with_noun("strike", "strikes")
   io.with_stdout(add => add("packed {count} into {bytes.size.with_commas()} bytes\n"))
+}
+
+// The log is read first, so that a slow pipe doesn't keep other runs waiting for their turn.
+fn add_log(from: Path?, to: Path) {
+  log = read_log(from)
+  var skipped = 0
+  io.update(to, had => {
+    bytes = had else fail io.error(to, :missing)
+    addition = notebook.add(bytes, log) catch e { fail BadInput { message: "{e}" } }
+    skipped = addition.skipped
+    addition.bytes
+  })
+
+  count = (log.strikes.size - skipped).with_noun("strike", "strikes")
+  io.with_stdout(add => add("added {count}, skipped {skipped.with_commas()}\n"))
 }
 
 fn print_pieces(pieces: [List<u8>]) {
@@ -202,6 +225,7 @@ fn print_days(from: Path?, days: Days) {
 fn run(command: Command) {
   match command {
     :pack(from, to, options) => pack(from.path(), to.path(), options.tolerance)
+    :add(from, to) => add_log(from.path(), to.path())
     :restore(from, Dates { from: none, to: none }) => restore(from.path())
     :restore(from, dates) => restore_days(from.path(), local_days(dates))
     :grid(from, dates) => print_grids(from.path(), local_days(dates))

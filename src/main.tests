@@ -399,6 +399,11 @@ test "every command refuses a damaged notebook, whichever days are asked for" wi
           expect run_command("{command} book{days}") == failure(1, "the notebook is damaged")
         }
       }
+
+      for log in ["0,L,1\n", "999999,L,1\n"] {
+        expect run_command("add - book", input: log) == failure(1, "the notebook is damaged")
+        expect read_file_bytes("book") == bytes
+      }
     }
   })
 }
@@ -429,6 +434,112 @@ test "whatever fails, there's a whole notebook or none" with scenarios {
 test "two commands at once act as if one ran after the other" with scenarios {
   second = each("pack other book", "pack log book", "restore book")
   with_tool(() => check_concurrent("pack log book", second))
+}
+
+fn added(summary: Str) -> CommandResult { CommandResult { stdout: "added {summary}\n" } }
+
+const bad_overlap = failure(1, "the log's overlap doesn't match the notebook's last strikes")
+
+test "a notebook grows with the floor's log, and its days can be looked up" with scenarios {
+  floor = "{header}1772388000.00,R,512\n1772388000.25,L,165\n1772388000.50,R,12\n"
+  later = "1772388000.75,L,300\n1772409599.50,R,700\n1772409600.25,L,9\n1772474400.00,R,400\n"
+  with_tool(() => {
+    write_file("floor.csv", floor)
+    write_file("grown.csv", floor + later)
+    expect run_command("pack floor.csv book.tap").stdout == "packed 3 strikes into 31 bytes\n"
+    expect run_command("add grown.csv book.tap") == added("4 strikes, skipped 3")
+    expect run_command("add grown.csv book.tap") == added("0 strikes, skipped 7")
+    expect run_command("add - book.tap", input: "1772474400.005,L,400\n1772474401.000,R,400\n")
+      == bad_overlap
+    expect run_command("add - book.tap", input: "1772647200.125,L,250\n")
+      == added("1 strike, skipped 0")
+    expect run_command("days book.tap").stdout == """
+      tolerance 5ms
+      2026-03-01  6 strikes, 3 phrases
+      2026-03-02  1 strike, 1 phrase
+      2026-03-04  1 strike, 1 phrase
+      total  8 strikes, 5 phrases
+
+      """
+    expect run_command("restore book.tap --from 2026-03-01 --to 2026-03-01").stdout == """
+      time,foot,strength
+      1772388000.000,R,544
+      1772388000.250,L,168
+      1772388000.500,R,12
+      1772388000.750,L,304
+      1772409599.500,R,672
+      1772409600.250,L,9
+
+      """
+    expect run_command("add grown.csv missing.tap")
+      == failure(2, "\"missing.tap\": no such file or folder")
+    expect read_file_bytes("missing.tap") is none
+  })
+}
+
+test "an add that's refused, or has nothing to add, leaves the notebook as it is" with scenarios {
+  with_tool(() => {
+    expect run_command("pack log book").exit_code == 0
+    before = read_file_bytes("book")
+    expect run_command("add - book", input: "20,L,1\n21,R,4") == cut_short(2)
+    expect run_command("add - book", input: header) == no_strikes
+    expect run_command("add other book") == bad_overlap
+    expect run_command("add nothing book") == failure(2, "\"nothing\": no such file or folder")
+    expect run_command("add log -").exit_code == 2
+    expect run_command("add log book -t 0s").exit_code == 2
+    expect run_command("add - book", input: "10.253000,R,1000\n") == added("0 strikes, skipped 1")
+    expect read_file_bytes("book") == before
+
+    expect run_command("add other log") == failure(1, "this isn't a tap notebook")
+    expect read_file("log") == short_log
+  })
+}
+
+test "a notebook gains decimals from a log that adds strikes, and never loses any" with scenarios {
+  with_tool(() => {
+    expect run_command("pack - book -t 0s", input: "1.5,L,1\n").exit_code == 0
+    expect run_command("add - book", input: "1.500,L,1\n2,R,2\n") == added("1 strike, skipped 1")
+    expect run_command("add - book", input: "3.1,L,3\n") == added("1 strike, skipped 0")
+    expect run_command("restore book").stdout == "{header}1.500,L,1\n2.000,R,2\n3.100,L,3\n"
+  })
+}
+
+test "the overlap goes by the tolerance that I chose, even if it's under one decimal"
+    with scenarios {
+  with_tool(() => {
+    expect run_command("pack - book -t 5ms", input: "7,L,1\n").exit_code == 0
+    expect run_command("add - book", input: "7.005,L,1\n") == added("0 strikes, skipped 1")
+    expect run_command("add - book", input: "7.005,R,1\n") == bad_overlap
+    expect run_command("add - book", input: "7.005001,R,1\n") == added("1 strike, skipped 0")
+    expect run_command("days book").stdout.ends_with("total  2 strikes, 2 phrases\n")
+  })
+}
+
+test "add writes large counts with commas" with scenarios {
+  lines = List.filled_by(2_500, at => "{at},L,1\n")
+  with_tool(() => {
+    expect run_command("pack - book", input: lines[..1_000].join("")).exit_code == 0
+    expect run_command("add - book", input: lines.join("")) == added("1,500 strikes, skipped 1,000")
+  })
+}
+
+// Runs a scene in which "book" has the short log, and there are two logs that go on from it.
+fn with_notebook(scene: fn()) {
+  with_tool(() => {
+    expect run_command("pack log book").exit_code == 0
+    write_file("monday", "{short_log}20.000,L,5\n")
+    write_file("tuesday", "30.0001,R,6\n")
+    scene()
+  })
+}
+
+test "whatever fails, a notebook is as it was or has the whole addition" with scenarios {
+  with_notebook(() => check_all_or_nothing("add monday book", reads: ["restore book"]))
+}
+
+test "adds that run at once act as if they took turns" with scenarios {
+  second = each("add monday book", "add tuesday book", "pack log book", "days book")
+  with_notebook(() => check_concurrent("add monday book", second))
 }
 
 // These were packed by the first release, and stand for the notebooks that people already have.
@@ -474,6 +585,18 @@ test "an empty notebook, which `pack` used to make, still restores and draws" wi
     expect printed_from_saved("restore", "empty") == "time,foot,strength\n"
     expect printed_from_saved("grid", "empty") == grid.legend
     expect printed_from_saved("days", "empty") == "tolerance 5ms\ntotal  0 strikes, 0 phrases\n"
+  })
+}
+
+test "saved notebooks can be added to, and keep their strikes and grids" with scenarios {
+  name = each("empty", "seconds", "millis", "micros", "five_places")
+  with_tool(() => {
+    write_file("book", saved_bytes(name))
+    expect run_command("add - book", input: "99999999990,L,1\n") == added("1 strike, skipped 0")
+    log = printed_from_saved("restore", name)
+    grown = run_command("restore book").stdout
+    expect grown.starts_with(log) and grown[log.size..].count("\n") == 1
+    expect run_command("grid book").stdout.starts_with(printed_from_saved("grid", name))
   })
 }
 

@@ -27,6 +27,37 @@ cmp book.tap kept.tap
 "$PROGRAM" pack log.csv kept.tap --tolerance 0s > out
 grep -q '^packed 3 strikes' out
 
+# So does an addition.
+printf '11.000,R,9\n' > more.csv
+expect_lost_output add more.csv kept.tap
+test "$("$PROGRAM" add more.csv kept.tap)" = 'added 0 strikes, skipped 1'
+
+# With nothing to add, the file isn't even replaced.
+ln kept.tap same.tap
+"$PROGRAM" add more.csv kept.tap > out
+test kept.tap -ef same.tap
+
+# Adds of a growing log that race, some through a link, store each strike once and leave no other
+# file. One whose log is shorter than the notebook by then is refused.
+mkdir race
+cp book.tap race/book.tap
+ln -s book.tap race/link.tap
+cp log.csv grown.csv
+for second in 21 22 23 24 25 26 27 28; do
+  echo "$second.000,L,3" >> grown.csv
+  cp grown.csv "until$second.csv"
+done
+for second in 21 23 25 27; do
+  "$PROGRAM" add "until$second.csv" race/book.tap >> summaries 2>> refusals &
+  "$PROGRAM" add "until$((second + 1)).csv" race/link.tap >> summaries 2>> refusals &
+done
+wait
+"$PROGRAM" restore race/book.tap | diff grown.csv -
+test "$(awk '{ total += $2 } END { print total }' summaries)" = 8
+test "$(grep -cv overlap refusals)" = 0
+test "$(ls -A race | tr '\n' ' ')" = 'book.tap link.tap '
+test -L race/link.tap
+
 # Everything else that prints does the same.
 expect_lost_output restore book.tap
 expect_lost_output grid book.tap
