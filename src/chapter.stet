@@ -131,7 +131,42 @@ pub fn encode(strikes: [Strike], precision: Precision) -> Chapter {
   claim result.precision == precision, result.strike_count == strikes.size
   claim result.is_coding_of(strikes)
 
-  var writer = Writer.new(precision), bytes = List<u8>(), at = 0
+  Writer.new(precision).finish_with(strikes, precision, 0)
+}
+
+// Returns this chapter with more phrases after its own, which make use of all that it has learned.
+// It's none if the chapter isn't just as this program would have written it.
+pub fn Chapter.extended(self, strikes: [Strike]) -> Chapter? {
+  proved require are_valid(strikes, @precision.places)
+
+  writer = try (Writer.at_end_of(self) catch _ { none })
+  if not (writer.last_logged < (try strikes.first()).time) { return none }
+  writer.finish_with(strikes, @precision, @strike_count)
+}
+
+// Writes a chapter's phrases again, as they were described, so that nothing is rounded twice.
+fn Writer.at_end_of(chapter: Chapter) -> Writer? {
+  var writer = Writer.new(chapter.precision), strikes = List<Strike>()
+  var code = copy writer.code, decoder = Decoder.new(chapter.bytes)
+  while strikes.size < chapter.strike_count {
+    next = code.get(edit decoder)
+    _ = writer.performer.perform(next, edit strikes)
+    writer.code.put(edit writer.encoder, next)
+    writer.phrases = proof_only(writer.phrases + [next])
+  }
+
+  var bytes = List<u8>()
+  writer.encoder.finish(edit bytes)
+  if bytes != chapter.bytes or strikes.size != chapter.strike_count { return none }
+
+  // The true time is gone, but the restored one will do for strikes that are later than both.
+  writer.last_logged = max(writer.performer.timeline.previous(), -1)
+  writer
+}
+
+// Writes these strikes after the `count` that have been written, and ends the chapter.
+fn Writer.finish_with(self, strikes: [Strike], precision: Precision, count: Size) -> Chapter {
+  var writer = copy self, bytes = List<u8>(), at = 0
   while at < strikes.size {
     invariant at <= strikes.size and writer.has_written(strikes[..at], precision)
 
@@ -147,7 +182,7 @@ pub fn encode(strikes: [Strike], precision: Precision) -> Chapter {
   }
 
   writer.encoder.finish(edit bytes)
-  chapter = Chapter { precision, strike_count: strikes.size, bytes }
+  chapter = Chapter { precision, strike_count: count + strikes.size, bytes }
   proof has_coded(writer, chapter, strikes)
   chapter
 }

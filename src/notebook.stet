@@ -108,6 +108,15 @@ fn Notebook.extended(self, added: [Strike], places: Places, chapter_size: Size) 
   proved require places >= @precision.places, are_valid(added, places)
 
   precision = Precision { ..@precision, places }
+
+  // Learning the dancer afresh each day would take about a twentieth more room.
+  if @chapters.last() is some(last)
+      and last.precision == precision
+      and last.strike_count + added.size <= chapter_size
+      and last.extended(added) is some(longer) {
+    return Notebook { precision, chapters: @chapters[..@chapters.size - 1] + [longer] }
+  }
+
   Notebook { precision, chapters: @chapters + encode_chapters(added, precision, chapter_size) }
 }
 

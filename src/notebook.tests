@@ -137,6 +137,30 @@ test "a chapter doesn't end inside a phrase, or where rounding could close the g
   expect split(apart, 999_999, 1).size == 2 and split(apart, 1_000_000, 1).size == 1
 }
 
+test "an addition goes on in the last chapter if that has room and the same decimals" {
+  (places, chapter_size, counts): (Places, Size, List<Size>) =
+    each((3, 15, [40, 15]), (3, 14, [40, 10, 5]), (4, 15, [40, 10, 5]))
+  grown = add(sample_bytes, Log { ..late_log, places }, chapter_size).bytes
+  expect open(grown).chapters.map(part => part.strike_count) == counts
+}
+
+test "a last chapter that restores, but that we wouldn't have written, is left as it is" {
+  var book = open(sample_bytes)
+  var odd = copy book.chapters[1]
+  odd.bytes[odd.bytes.size - 1] += 1
+  bytes = Notebook { ..book, chapters: [book.chapters[0], odd] }.to_bytes()
+  expect unpack(bytes) == unpack(sample_bytes)
+  expect open(add(bytes, late_log).bytes).chapters[1] == odd
+}
+
+test "days that are added one by one take just the bytes that they would if packed at once" {
+  days = List.filled_by(5, day => time_step(86_400_000 * day + 1000, 6, 500.0, 1.0, 6.0))
+  tolerance: Tolerance = each(0, 5_000, 1_000_000)
+  var bytes = pack(Log { places: 3, strikes: days[0] }, tolerance)
+  for day in days[1..] { bytes = add(bytes, Log { places: 3, strikes: day }).bytes }
+  expect bytes == pack(Log { places: 3, strikes: days.join([]) }, tolerance)
+}
+
 test "any changed byte, and any cut, is refused" {
   bytes = sample()
   flipped: u8 = each(1, 0x80, 0xff)
