@@ -110,20 +110,28 @@ spec fn State.is_cheapest(
     }
 }
 
-// Whether each phrase was the cheapest, of free timing and all the beats that the search found.
-spec fn are_cheapest(phrases: [Phrase], logged: [Strike], precision: Precision) -> Bool {
+// Whether each phrase after the `kept` ones was the cheapest, of free timing and all the beats that
+// the search found.
+spec fn are_cheapest(
+  phrases: [Phrase],
+  kept: [Phrase],
+  logged: [Strike],
+  precision: Precision,
+) -> Bool {
   decreases phrases.size
 
-  last = phrases.last() else return logged.is_empty()
+  if phrases.size <= kept.size { return phrases == kept and logged.is_empty() }
+  last = phrases[phrases.size - 1]
   start = logged.size - last.notes.size
   if start < 0 { return false }
   earlier = phrases[..phrases.size - 1]
   state = state_after(earlier, precision)
   own = logged[start..]
   dancer = dancer_of(state.performer, state.code)
-  are_cheapest(earlier, logged[..start], precision)
+  logged_before = time_before(logged, start, last_time(kept, precision))
+  are_cheapest(earlier, kept, logged[..start], precision)
     and search.find_beats(own, dancer) returns _
-    and state.is_cheapest(last, own, time_before(logged, start, -1), search.find_beats(own, dancer))
+    and state.is_cheapest(last, own, logged_before, search.find_beats(own, dancer))
 }
 
 pub fn encode(strikes: [Strike], precision: Precision) -> Chapter {
@@ -137,7 +145,9 @@ pub fn encode(strikes: [Strike], precision: Precision) -> Chapter {
 // Returns this chapter with more phrases after its own, which make use of all that it has learned.
 // It's none if the chapter isn't just as this program would have written it.
 pub fn Chapter.extended(self, strikes: [Strike]) -> Chapter? {
+  require @strike_count + strikes.size <= Size.max_items()
   proved require are_valid(strikes, @precision.places)
+  claim if result is some(longer) { longer.continues(self, strikes) }
 
   writer = try (Writer.at_end_of(self) catch _ { none })
   if not (writer.last_logged < (try strikes.first()).time) { return none }
@@ -146,9 +156,20 @@ pub fn Chapter.extended(self, strikes: [Strike]) -> Chapter? {
 
 // Writes a chapter's phrases again, as they were described, so that nothing is rounded twice.
 fn Writer.at_end_of(chapter: Chapter) -> Writer? {
+  claim if succeeds and result is some(writer) {
+    writer.phrases.size <= chapter.strike_count
+      and chapter.spells(writer.phrases)
+      and writer.is_ready(chapter.precision)
+  }
+
   var writer = Writer.new(chapter.precision), strikes = List<Strike>()
   var code = copy writer.code, decoder = Decoder.new(chapter.bytes)
   while strikes.size < chapter.strike_count {
+    invariant writer.state() == state_after(writer.phrases, chapter.precision)
+    invariant strikes == strikes_in(writer.phrases, chapter.precision),
+      writer.phrases.size <= strikes.size
+    invariant writer.performer.timeline.has(chapter.precision), writer.encoder.drained().is_empty()
+
     next = code.get(edit decoder)
     _ = writer.performer.perform(next, edit strikes)
     writer.code.put(edit writer.encoder, next)
@@ -166,24 +187,31 @@ fn Writer.at_end_of(chapter: Chapter) -> Writer? {
 
 // Writes these strikes after the `count` that have been written, and ends the chapter.
 fn Writer.finish_with(self, strikes: [Strike], precision: Precision, count: Size) -> Chapter {
+  proved require @is_ready(precision), count == strikes_in(@phrases, precision).size
+  proved require @phrases.size + strikes.size <= Size.max_items()
+  proved require are_valid(strikes, precision.places),
+    @performer.may_describe(strikes, @last_logged)
+  claim result.precision == precision, result.strike_count == count + strikes.size
+  claim result.adds_to(@phrases, strikes)
+
   var writer = copy self, bytes = List<u8>(), at = 0
   while at < strikes.size {
-    invariant at <= strikes.size and writer.has_written(strikes[..at], precision)
+    invariant at <= strikes.size and writer.has_written(@phrases, strikes[..at], precision)
 
     // Each choice is judged by what had been written before it, so later phrases can't upset it.
-    invariant are_cheapest(writer.phrases, strikes[..at], precision)
+    invariant are_cheapest(writer.phrases, @phrases, strikes[..at], precision)
 
     next = strikes[at..at + phrase.first_size(strikes[at..])]
     spec before = writer
     writer = writer.after_cheapest(next, search.find_beats(next, writer.dancer()))
-    proof writes_on(before, writer, strikes[..at], next, precision)
+    proof writes_on(before, writer, @phrases, strikes[..at], next, precision)
     writer.encoder.drain(edit bytes)
     at += next.size
   }
 
   writer.encoder.finish(edit bytes)
   chapter = Chapter { precision, strike_count: count + strikes.size, bytes }
-  proof has_coded(writer, chapter, strikes)
+  proof has_coded(writer, chapter, @phrases, strikes)
   chapter
 }
 

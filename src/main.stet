@@ -123,9 +123,17 @@ fn pack(from: Path?, to: Path, tolerance: Tolerance) {
 
 // The log is read first, so that a slow pipe doesn't keep other runs waiting for their turn.
 fn add_log(from: Path?, to: Path) {
+  claim if succeeds { io.update(to, _, _, _) returned _ }
+  claim before notebook.add(_, source, _) { read_log(from) returned source }
+
   log = read_log(from)
   var skipped = 0
   io.update(to, had => {
+    // What's saved is the addition to the very bytes that it replaces.
+    claim if succeeds {
+      any notebook.add(given, _, _) returned made { had == given and result == made.bytes }
+    }
+
     bytes = had else fail io.error(to, :missing)
     addition = notebook.add(bytes, log) catch e { fail BadInput { message: "{e}" } }
     skipped = addition.skipped
@@ -199,7 +207,10 @@ fn restore_days(from: Path?, days: Days) {
     if days.start_of(performance.strikes) is not none { page.extend(performance.strikes) }
   })
 
-  print_log(Log { places: precision.places, strikes: pages.join([]) })
+  log = Log { places: precision.places, strikes: pages.join([]) }
+  tick = strikes.tick_of(log.places)
+  if log.strikes.any(strike => strike.time % tick != 0) { panic("a restored time is whole ticks") }
+  print_log(log)
 }
 
 fn print_grids(from: Path?, days: Days) {

@@ -15,7 +15,7 @@ import crc
 import cursor
 import leb128
 import parallel
-import ./chapter { Chapter, Performance, is_rounding }
+import ./chapter { Chapter, Performance, is_kept_and_rounded, is_rounding }
 import ./fidelity
 import ./overlap
 import ./phrase
@@ -70,6 +70,7 @@ pub fn pack(log: Log, tolerance: Tolerance, chapter_size: Size = usual_chapter_s
   claim is_notebook_of(result, log, tolerance)
   claim restore(result) is some(back)
     and back.places == log.places
+    and is_rounding(log.strikes, back.strikes, tolerance)
     and fidelity.keeps_promises(log.strikes, back.strikes, tolerance)
 
   bytes = encode(log, tolerance, chapter_size)
@@ -88,7 +89,37 @@ pub data Addition { bytes: List<u8>, skipped: Size }
 
 pub fn add(bytes: [u8], log: Log, chapter_size: Size = usual_chapter_size) -> Addition {
   require is_well_formed(log), chapter_size >= 1
-  proved require is_valid(log)
+
+  // It only adds to a notebook that restores, and only skips an overlap that matches it.
+  claim if succeeds {
+    (was, tolerance) = (unpack(bytes).strikes, open(bytes).precision.tolerance)
+    overlap.has_size(was, log.strikes, tolerance, result.skipped)
+      and overlap.are_last(was, log.strikes[..result.skipped], tolerance)
+  }
+
+  claim if succeeds and result.skipped == log.strikes.size { result.bytes == bytes }
+
+  // The old strikes and phrases stay just as they were, and all the rest of the log follows them.
+  claim if succeeds and result.skipped < log.strikes.size {
+    (book, grown) = (open(bytes), open(result.bytes))
+    (was, now) = (unpack(bytes), unpack(result.bytes))
+    (added, tolerance) = (log.strikes[result.skipped..], book.precision.tolerance)
+    grown.extends(book, added)
+      and grown.precision.tolerance == tolerance
+      and now.places == max(was.places, log.places)
+      and is_kept_and_rounded(now.strikes, was.strikes, added, tolerance)
+      and is_clear_of(was.strikes, added, tolerance)
+  }
+
+  // It takes any notebook that restores, and any log whose overlap matches it.
+  claim every count: Size {
+    if open(bytes) returns book
+        and book.decode() returns was
+        and overlap.has_size(was.strikes, log.strikes, book.precision.tolerance, count)
+        and overlap.are_last(was.strikes, log.strikes[..count], book.precision.tolerance) {
+      succeeds
+    }
+  }
 
   book = open(bytes)
   stored = book.decode().strikes
@@ -96,7 +127,9 @@ pub fn add(bytes: [u8], log: Log, chapter_size: Size = usual_chapter_size) -> Ad
   added = log.strikes[skipped..]
   if added.is_empty() { return Addition { bytes, skipped } }
 
-  grown = book.extended(added, max(book.precision.places, log.places), chapter_size).to_bytes()
+  places = max(book.precision.places, log.places)
+  proof strikes.more_places(added, log.places, places)
+  grown = book.extended(added, places, chapter_size).to_bytes()
 
   // As in `pack`, this only guards against the machine or the toolchain.
   is_sound = is_extension(grown, book, stored, added) catch _ { false }
@@ -104,8 +137,28 @@ pub fn add(bytes: [u8], log: Log, chapter_size: Size = usual_chapter_size) -> Ad
   Addition { bytes: grown, skipped }
 }
 
+// However often I add, a notebook keeps `pack`'s promises to all of my logs together. `pack` claims
+// the first of these conditions, and `add` the others.
+pub proof fn adding_keeps_promises(
+  history: [Strike],
+  was: [Strike],
+  added: [Strike],
+  now: [Strike],
+  tolerance: Int,
+) {
+  require is_rounding(history, was, tolerance)
+  require is_kept_and_rounded(now, was, added, tolerance), is_clear_of(was, added, tolerance)
+  claim is_rounding(history + added, now, tolerance)
+  claim fidelity.keeps_promises(history + added, now, tolerance)
+
+  roundings_join(history, added, was, now[was.size..], tolerance)
+  rounding_keeps_promises(history + added, now, tolerance)
+}
+
 fn Notebook.extended(self, added: [Strike], places: Places, chapter_size: Size) -> Notebook {
-  proved require places >= @precision.places, are_valid(added, places)
+  proved require not added.is_empty(), places >= @precision.places, are_valid(added, places)
+  proved require @may_take(added)
+  claim result.precision == Precision { ..@precision, places }, result.extends(self, added)
 
   precision = Precision { ..@precision, places }
 
@@ -138,6 +191,8 @@ fn restore(bytes: [u8]) -> Log? {
 
 // Whether reading a log's lines could have given this.
 fn is_well_formed(log: Log) -> Bool {
+  claim if result { is_valid(log) }
+
   tick = tick_of(log.places)
   var last = 0
   for strike in log.strikes {
@@ -251,18 +306,36 @@ fn read_contents(bytes: [u8], is_mixed: Bool) -> Notebook {
       }
     }
 
-    own_places = if is_mixed { reader.varint_size() } else { places }
-    if own_places > places { fail Damaged {} }
-    precision = Precision { places: own_places, tolerance }
-    strike_count = reader.varint_size()
-    chapters.push(Chapter { precision, strike_count, bytes: reader.length_prefixed() })
+    chapters.push(read_chapter(edit reader, Precision { places, tolerance }, is_mixed))
   }
 
   if not reader.is_at_end() { fail Damaged {} }
   Notebook { precision: Precision { places, tolerance }, chapters }
 }
 
+fn read_chapter(edit reader: cursor.Cursor, precision: Precision, is_mixed: Bool) -> Chapter {
+  claim if succeeds { fits(result, precision) }
+  claim every part: Chapter {
+    written = chapter_bytes(part, is_mixed)
+    if (old reader.rest).starts_with(written)
+        and fits(part, precision)
+        and (is_mixed or part.precision == precision) {
+      succeeds and result == part and reader.rest == (old reader.rest)[written.size..]
+    }
+  }
+
+  places = if is_mixed { reader.varint_size() } else { precision.places }
+  if places > precision.places { fail Damaged {} }
+  strike_count = reader.varint_size()
+  Chapter {
+    precision: Precision { ..precision, places },
+    strike_count,
+    bytes: reader.length_prefixed(),
+  }
+}
+
 pub fn unpack(bytes: [u8]) -> Log {
+  claim if succeeds { result == open(bytes).decode() }
   claim if succeeds { are_whole_ticks(result.strikes, result.places) }
   claim if succeeds { has_right_checksum(bytes) }
 
@@ -272,6 +345,7 @@ pub fn unpack(bytes: [u8]) -> Log {
       if is_notebook_of(bytes, log, tolerance) {
         succeeds
           and result.places == log.places
+          and is_rounding(log.strikes, result.strikes, tolerance)
           and fidelity.keeps_promises(log.strikes, result.strikes, tolerance)
       }
     }
@@ -281,12 +355,12 @@ pub fn unpack(bytes: [u8]) -> Log {
 }
 
 fn decode_each(chapters: [Chapter]) -> List<List<Strike>> {
-  claim if (every part in chapters { part.is_readable() }) { succeeds }
+  claim if (every part in chapters { part.decodes() or part.is_readable() }) { succeeds }
   claim if succeeds {
     result.size == chapters.size and every at, part in chapters {
-      are_whole_ticks(result[at], part.precision.places) and every logged: List<Strike> {
-        if part.is_coding_of(logged) { is_rounding(logged, result[at], part.precision.tolerance) }
-      }
+      part.decodes()
+        and result[at] == part.strikes()
+        and are_whole_ticks(result[at], part.precision.places)
     }
   }
 
@@ -294,35 +368,51 @@ fn decode_each(chapters: [Chapter]) -> List<List<Strike>> {
 }
 
 fn Notebook.decode(self) -> Log {
+  claim succeeds == are_sound(@chapters)
   claim if succeeds {
-    result.places == @precision.places and are_whole_ticks(result.strikes, result.places)
+    result.places == @precision.places
+      and result.strikes == strikes_of(@chapters)
+      and are_whole_ticks(result.strikes, result.places)
   }
 
   claim every logged: List<Strike> {
     if @is_coding_of(logged) {
-      succeeds and fidelity.keeps_promises(logged, result.strikes, @precision.tolerance)
+      succeeds
+        and is_rounding(logged, result.strikes, @precision.tolerance)
+        and fidelity.keeps_promises(logged, result.strikes, @precision.tolerance)
+    }
+  }
+
+  claim every book: Notebook {
+    every added: List<Strike> {
+      if @extends(book, added) { succeeds and restores_addition(self, book, added) }
     }
   }
 
   parts = decode_each(@chapters)
+  prove every logged: List<Strike> {
+    if @is_coding_of(logged) { restores_coding(self, logged) }
+  } by {
+    coding_is_restored(self, logged)
+  }
+
+  prove every book: Notebook {
+    every added: List<Strike> {
+      if @extends(book, added) { restores_addition(self, book, added) }
+    }
+  } by {
+    extension_is_restored(self, book, added)
+  }
+
   var log = Log { places: @precision.places }
   log.strikes.reserve(parts.sum(part => part.size))
   for at, part in take parts {
-    invariant every logged: List<Strike> {
-      if @is_coding_of(logged) {
-        is_rounding(logged[..@start_of(at)], log.strikes, @precision.tolerance)
-      }
-    }
+    invariant log.strikes == strikes_of(@chapters[..at])
+    invariant every done in 0..at { is_sound_at(@chapters, done) }
+    invariant are_whole_ticks(log.strikes, @precision.places)
 
-    prove every logged: List<Strike> {
-      if @is_coding_of(logged) {
-        is_rounding(logged[..@start_of(at + 1)], log.strikes + part, @precision.tolerance)
-          and (log.strikes.is_empty() or log.strikes[log.strikes.size - 1].time < part[0].time)
-      }
-    } by {
-      chapter_joins(self, logged, at, log.strikes, part)
-    }
-
+    prove is_sound_at(@chapters, at) == comes_after(log.strikes, part)
+    proof strikes.more_places(part, @chapters[at].precision.places, @precision.places)
     if log.strikes.last() is some(last)
         and part.first() is some(first)
         and first.time <= last.time {
@@ -330,14 +420,6 @@ fn Notebook.decode(self) -> Log {
     }
 
     log.strikes.extend(part)
-  }
-
-  prove every logged: List<Strike> {
-    if @is_coding_of(logged) {
-      fidelity.keeps_promises(logged, log.strikes, @precision.tolerance)
-    }
-  } by {
-    rounding_keeps_promises(logged, log.strikes, @precision.tolerance)
   }
 
   log

@@ -58,8 +58,9 @@ pub fn Performer.perform(edit self, phrase: Phrase, edit strikes: List<Strike>) 
     succeeds and self == stage.performer and strikes == old strikes + stage.strikes
   }
 
+  claim if succeeds { (old self).played(phrase.notes, phrase.beat) is not none }
   claim never panics
-  claim @timeline.tick == old @timeline.tick
+  claim @timeline.tick == old @timeline.tick, @timeline.tolerance() == old @timeline.tolerance()
   claim if succeeds and every strike in old strikes { strike.time % @timeline.tick == 0 } {
     every strike in strikes { strike.time % @timeline.tick == 0 }
   }

@@ -55,6 +55,7 @@ pub fn PhraseCode.put(edit self, edit encoder: Encoder, phrase: Phrase) {
 
 pub fn PhraseCode.get(edit self, edit decoder: Decoder) -> Phrase {
   claim never panics
+  claim if succeeds { have_codes(result.notes, result.beat) }
   claim every phrase: Phrase {
     whole = (old self).sent((old decoder).span(), phrase)
     if (old decoder).leads_to(whole.1) {
@@ -69,6 +70,7 @@ pub fn PhraseCode.get(edit self, edit decoder: Decoder) -> Phrase {
   var notes = List<Note>(), echoes = no_echoes
   notes.reserve(size)
   for at in 0..size {
+    invariant notes.size == at, have_codes(notes, beat)
     invariant every phrase: Phrase {
       whole = (old self).sent((old decoder).span(), phrase)
       if (old decoder).leads_to(whole.1) {

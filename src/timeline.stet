@@ -39,6 +39,10 @@ pub fn Timeline.new(precision: Precision) -> Timeline {
 // In microseconds.
 pub spec fn Timeline.tolerance(self) -> Int { @reach * @tick }
 
+pub spec fn Timeline.has(self, precision: Precision) -> Bool {
+  @tick == tick_of(precision.places) and @tolerance() <= precision.tolerance
+}
+
 // The size of a step, in microseconds.
 pub fn Timeline.step(self) -> Int { (2 * @reach + 1) * @tick }
 

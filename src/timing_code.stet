@@ -68,6 +68,7 @@ pub fn TimingCode.put(edit self, edit encoder: Encoder, offset: Offset, role: Ro
 
 pub fn TimingCode.get(edit self, edit decoder: Decoder, role: Role) -> Offset {
   claim never panics
+  claim if succeeds { result.has_code(may_be_early: role == :leading) }
   claim every offset: Offset {
     whole = (old self).sent((old decoder).span(), offset, role)
     if (old decoder).leads_to(whole.1) {

@@ -54,6 +54,18 @@ pub spec fn Chapter.is_readable(self) -> Bool {
   any phrases: List<Phrase> { @spells(phrases) }
 }
 
+// Whether `decode` returns. It can't be proved to, even for a readable one, since memory may run
+// out.
+pub spec fn Chapter.decodes(self) -> Bool { @decode() returns _ }
+
+pub spec fn Chapter.strikes(self) -> [Strike] {
+  if @decodes() {
+    @decode() catch _ { [] }
+  } else {
+    []
+  }
+}
+
 // ## Writing
 
 // The phrase that these strikes would be, on this beat or in free timing.
@@ -76,12 +88,60 @@ pub spec fn is_rounding(logged: [Strike], restored: [Strike], tolerance: Int) ->
   }
 }
 
-pub spec fn Chapter.is_coding_of(self, logged: [Strike]) -> Bool {
-  any phrases: List<Phrase> {
+// Whether these strikes are those that were `kept`, and then a rounding of the logged ones.
+pub spec fn is_kept_and_rounded(
+  restored: [Strike],
+  kept: [Strike],
+  logged: [Strike],
+  tolerance: Int,
+) -> Bool {
+  kept.size <= restored.size
+    and restored[..kept.size] == kept
+    and is_rounding(logged, restored[kept.size..], tolerance)
+}
+
+// Whether the chapter has the `kept` phrases, and then those for these strikes.
+spec fn Chapter.adds_to(self, kept: [Phrase], logged: [Strike]) -> Bool {
+  logged.size <= Size.max_items() and any phrases: List<Phrase> {
     @spells(phrases)
-      and is_rounding(logged, strikes_in(phrases, @precision), @precision.tolerance)
-      and are_cheapest(phrases, logged, @precision)
+      and is_kept_and_rounded(
+        strikes_in(phrases, @precision),
+        strikes_in(kept, @precision),
+        logged,
+        @precision.tolerance,
+      )
+      and are_cheapest(phrases, kept, logged, @precision)
   }
+}
+
+pub spec fn Chapter.is_coding_of(self, logged: [Strike]) -> Bool { @adds_to([], logged) }
+
+pub spec fn Chapter.continues(self, shorter: Chapter, logged: [Strike]) -> Bool {
+  @precision == shorter.precision
+    and any kept: List<Phrase> { shorter.spells(kept) and @adds_to(kept, logged) }
+}
+
+pub proof fn coding_is_restored(chapter: Chapter, logged: [Strike]) {
+  require chapter.is_coding_of(logged), chapter.decodes()
+  claim is_rounding(logged, chapter.strikes(), chapter.precision.tolerance)
+}
+
+pub proof fn continuation_is_restored(longer: Chapter, shorter: Chapter, logged: [Strike]) {
+  require longer.continues(shorter, logged), longer.decodes(), shorter.decodes()
+  claim is_kept_and_rounded(longer.strikes(), shorter.strikes(), logged, longer.precision.tolerance)
+}
+
+// The restored time of these phrases' last strike, or -1 if there's none.
+spec fn last_time(phrases: [Phrase], precision: Precision) -> Int {
+  max(state_after(phrases, precision).performer.timeline.previous(), -1)
+}
+
+// Whether it can go on from its phrases, and still has all of their bytes.
+spec fn Writer.is_ready(self, precision: Precision) -> Bool {
+  @state() == state_after(@phrases, precision)
+    and @performer.timeline.has(precision)
+    and @last_logged == last_time(@phrases, precision)
+    and @encoder.drained().is_empty()
 }
 
 // Whether this is the writer that was `before`, with one more phrase for these strikes.
@@ -95,35 +155,40 @@ spec fn Writer.follows(self, before: Writer, strikes: [Strike]) -> Bool {
     and before.performer.rounds(strikes, before.last_logged, stage)
 }
 
-spec fn Writer.has_written(self, logged: [Strike], precision: Precision) -> Bool {
-  stage = Stage { performer: @performer, pulse: none, strikes: strikes_in(@phrases, precision) }
-  @phrases.size <= logged.size
+spec fn Writer.has_written(self, kept: [Phrase], logged: [Strike], precision: Precision) -> Bool {
+  (before, restored) = (strikes_in(kept, precision), strikes_in(@phrases, precision))
+  if before.size > restored.size or restored[..before.size] != before { return false }
+  stage = Stage { performer: @performer, pulse: none, strikes: restored[before.size..] }
+  kept.size <= @phrases.size <= kept.size + logged.size
     and @state() == state_after(@phrases, precision)
-    and @last_logged == time_before(logged, logged.size, -1)
-    and Performer.new(precision).rounds(logged, -1, stage)
+    and @last_logged == time_before(logged, logged.size, last_time(kept, precision))
+    and state_after(kept, precision).performer.rounds(logged, last_time(kept, precision), stage)
 }
 
 proof fn writes_on(
   before: Writer,
   writer: Writer,
+  kept: [Phrase],
   done: [Strike],
   next: [Strike],
   precision: Precision,
 ) {
-  require before.has_written(done, precision), writer.follows(before, next)
-  claim writer.has_written(done + next, precision)
+  require before.has_written(kept, done, precision), writer.follows(before, next)
+  claim writer.has_written(kept, done + next, precision)
 }
 
-proof fn has_coded(writer: Writer, chapter: Chapter, logged: [Strike]) {
+proof fn has_coded(writer: Writer, chapter: Chapter, kept: [Phrase], logged: [Strike]) {
   spec precision = chapter.precision
+  spec count = strikes_in(kept, precision).size
 
-  require writer.has_written(logged, precision), writer.encoder.span().ends_in(chapter.bytes)
-  require chapter.strike_count == logged.size
-  require are_cheapest(writer.phrases, logged, precision)
+  require writer.has_written(kept, logged, precision), writer.encoder.span().ends_in(chapter.bytes)
+  require state_after(kept, precision).performer.timeline.has(precision)
+  require chapter.strike_count == count + logged.size, kept.size + logged.size <= Size.max_items()
+  require are_cheapest(writer.phrases, kept, logged, precision)
 
-  claim chapter.is_coding_of(logged)
+  claim chapter.adds_to(kept, logged)
 
-  restored = strikes_in(writer.phrases, precision)
+  restored = strikes_in(writer.phrases, precision)[count..]
   prove every at in 0..logged.size { keeps_strike(logged, restored, precision.tolerance, at) } by {
     strength.rounding_is_finer_for_soft_taps(logged[at].strength)
   }

@@ -80,23 +80,116 @@ proof fn parts_are_chapters(notebook: Notebook, logged: [Strike], parts: [(Size,
   }
 }
 
-proof fn chapter_joins(
-  notebook: Notebook,
-  logged: [Strike],
-  at: Int,
-  so_far: [Strike],
-  part: [Strike],
+// ## Restoring
+
+spec fn strikes_of(chapters: [Chapter]) -> [Strike] { chapters.flat_map(part => part.strikes()) }
+
+spec fn comes_after(earlier: [Strike], later: [Strike]) -> Bool {
+  earlier.is_empty() or later.is_empty() or earlier[earlier.size - 1].time < later[0].time
+}
+
+spec fn is_sound_at(chapters: [Chapter], at: Int) -> Bool {
+  0 <= at < chapters.size
+    and chapters[at].decodes()
+    and comes_after(strikes_of(chapters[..at]), chapters[at].strikes())
+}
+
+// Whether every chapter restores, and they're in order.
+spec fn are_sound(chapters: [Chapter]) -> Bool {
+  every at in 0..chapters.size { is_sound_at(chapters, at) }
+}
+
+proof fn one_more_is_sound(chapters: [Chapter], next: Chapter) {
+  claim are_sound(chapters + [next])
+    == (are_sound(chapters)
+      and next.decodes()
+      and comes_after(strikes_of(chapters), next.strikes()))
+
+  prove every at in 0..chapters.size {
+    is_sound_at(chapters + [next], at) == is_sound_at(chapters, at)
+  }
+
+  prove is_sound_at(chapters + [next], chapters.size)
+    == (next.decodes() and comes_after(strikes_of(chapters), next.strikes()))
+}
+
+proof fn chapters_join(earlier: [Chapter], later: [Chapter]) {
+  require are_sound(earlier), are_sound(later), comes_after(strikes_of(earlier), strikes_of(later))
+  decreases later.size
+  claim are_sound(earlier + later)
+
+  if later.last() is some(last) {
+    one_more_is_sound(later[..later.size - 1], last)
+    chapters_join(earlier, later[..later.size - 1])
+    one_more_is_sound(earlier + later[..later.size - 1], last)
+  }
+}
+
+spec fn all_decode(chapters: [Chapter]) -> Bool {
+  every part in chapters { part.decodes() }
+}
+
+spec fn restores_coding(notebook: Notebook, logged: [Strike]) -> Bool {
+  (restored, tolerance) = (strikes_of(notebook.chapters), notebook.precision.tolerance)
+  are_sound(notebook.chapters)
+    and is_rounding(logged, restored, tolerance)
+    and fidelity.keeps_promises(logged, restored, tolerance)
+}
+
+proof fn coding_is_restored(notebook: Notebook, logged: [Strike]) {
+  require notebook.is_coding_of(logged), all_decode(notebook.chapters)
+  claim restores_coding(notebook, logged)
+
+  first_chapters_are_restored(notebook, logged, notebook.chapters.size)
+  rounding_keeps_promises(logged, strikes_of(notebook.chapters), notebook.precision.tolerance)
+}
+
+proof fn first_chapters_are_restored(notebook: Notebook, logged: [Strike], count: Int) {
+  require notebook.is_coding_of(logged),
+    all_decode(notebook.chapters),
+    0 <= count <= notebook.chapters.size
+  decreases count
+  claim are_sound(notebook.chapters[..count]), notebook.start_of(count) <= logged.size
+  claim is_rounding(
+    logged[..notebook.start_of(count)],
+    strikes_of(notebook.chapters[..count]),
+    notebook.precision.tolerance,
+  )
+
+  if count > 0 {
+    (earlier, last) = (notebook.chapters[..count - 1], notebook.chapters[count - 1])
+    (start, end) = (notebook.start_of(count - 1), notebook.start_of(count))
+    first_chapters_are_restored(notebook, logged, count - 1)
+    chapter.coding_is_restored(last, logged[start..end])
+    roundings_join(
+      logged[..start],
+      logged[start..end],
+      strikes_of(earlier),
+      last.strikes(),
+      notebook.precision.tolerance,
+    )
+    one_more_is_sound(earlier, last)
+  }
+}
+
+// Whether rounding can't move these logged strikes back as far as the restored ones.
+spec fn is_clear_of(restored: [Strike], logged: [Strike], tolerance: Int) -> Bool {
+  restored.is_empty()
+    or logged.is_empty()
+    or restored[restored.size - 1].time + tolerance < logged[0].time
+}
+
+proof fn roundings_join(
+  early: [Strike],
+  late: [Strike],
+  early_back: [Strike],
+  late_back: [Strike],
+  tolerance: Int,
 ) {
-  spec tolerance = notebook.precision.tolerance
-  spec start = notebook.start_of(at)
-  spec end = notebook.start_of(at + 1)
-
-  require start < end <= logged.size, may_cut(logged, start, tolerance)
-  require is_rounding(logged[..start], so_far, tolerance),
-    is_rounding(logged[start..end], part, tolerance)
-
-  claim is_rounding(logged[..end], so_far + part, tolerance)
-  claim so_far.is_empty() or so_far[so_far.size - 1].time < part[0].time
+  require is_rounding(early, early_back, tolerance), is_rounding(late, late_back, tolerance)
+  require is_clear_of(early_back, late, tolerance)
+  claim is_rounding(early + late, early_back + late_back, tolerance)
+  claim comes_after(early_back, late_back)
 }
 
 proof fn rounding_keeps_promises(logged: [Strike], restored: [Strike], tolerance: Int) {
@@ -111,5 +204,48 @@ proof fn rounding_keeps_promises(logged: [Strike], restored: [Strike], tolerance
     }
   } by {
     strength.louder_is_never_softer(logged[soft].strength, logged[loud].strength)
+  }
+}
+
+// ## Adding
+
+// Whether it restores, and these strikes are well after its own.
+spec fn Notebook.may_take(self, added: [Strike]) -> Bool {
+  are_sound(@chapters) and is_clear_of(strikes_of(@chapters), added, @precision.tolerance)
+}
+
+// Whether it has all of the other's phrases, and then the cheapest that were found for these
+// strikes, either in new chapters or in its last.
+spec fn Notebook.extends(self, other: Notebook, added: [Strike]) -> Bool {
+  count = other.chapters.size
+  if not other.may_take(added) { return false }
+  if @precision.tolerance != other.precision.tolerance or @chapters.size < count { return false }
+  if @chapters.size > count {
+    return @chapters[..count] == other.chapters
+      and Notebook { ..self, chapters: @chapters[count..] }.is_coding_of(added)
+  }
+
+  count > 0
+    and @chapters[..count - 1] == other.chapters[..count - 1]
+    and @chapters[count - 1].continues(other.chapters[count - 1], added)
+}
+
+spec fn restores_addition(longer: Notebook, book: Notebook, added: [Strike]) -> Bool {
+  (was, now) = (strikes_of(book.chapters), strikes_of(longer.chapters))
+  are_sound(longer.chapters) and is_kept_and_rounded(now, was, added, book.precision.tolerance)
+}
+
+proof fn extension_is_restored(longer: Notebook, book: Notebook, added: [Strike]) {
+  require longer.extends(book, added), all_decode(longer.chapters)
+  claim restores_addition(longer, book, added)
+
+  count = book.chapters.size
+  if longer.chapters.size > count {
+    coding_is_restored(Notebook { ..longer, chapters: longer.chapters[count..] }, added)
+    chapters_join(book.chapters, longer.chapters[count..])
+  } else {
+    chapter.continuation_is_restored(longer.chapters[count - 1], book.chapters[count - 1], added)
+    one_more_is_sound(book.chapters[..count - 1], book.chapters[count - 1])
+    one_more_is_sound(book.chapters[..count - 1], longer.chapters[count - 1])
   }
 }

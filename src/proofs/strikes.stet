@@ -26,3 +26,8 @@ pub proof fn lines_join(strikes: [Strike], at: Int, end: Int, places: Places) {
   claim lines_of(strikes[..end], places)
     == lines_of(strikes[..at], places) + lines_of(strikes[at..end], places)
 }
+
+pub proof fn more_places(strikes: [Strike], places: Places, more: Places) {
+  require are_whole_ticks(strikes, places), places <= more
+  claim are_whole_ticks(strikes, more)
+}
