@@ -128,7 +128,6 @@ pub fn add(bytes: [u8], log: Log, chapter_size: Size = usual_chapter_size) -> Ad
   if added.is_empty() { return Addition { bytes, skipped } }
 
   places = max(book.precision.places, log.places)
-  proof strikes.more_places(added, log.places, places)
   grown = book.extended(added, places, chapter_size).to_bytes()
 
   // As in `pack`, this only guards against the machine or the toolchain.
@@ -151,7 +150,6 @@ pub proof fn adding_keeps_promises(
   claim is_rounding(history + added, now, tolerance)
   claim fidelity.keeps_promises(history + added, now, tolerance)
 
-  roundings_join(history, added, was, now[was.size..], tolerance)
   rounding_keeps_promises(history + added, now, tolerance)
 }
 

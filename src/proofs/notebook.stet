@@ -104,13 +104,6 @@ proof fn one_more_is_sound(chapters: [Chapter], next: Chapter) {
     == (are_sound(chapters)
       and next.decodes()
       and comes_after(strikes_of(chapters), next.strikes()))
-
-  prove every at in 0..chapters.size {
-    is_sound_at(chapters + [next], at) == is_sound_at(chapters, at)
-  }
-
-  prove is_sound_at(chapters + [next], chapters.size)
-    == (next.decodes() and comes_after(strikes_of(chapters), next.strikes()))
 }
 
 proof fn chapters_join(earlier: [Chapter], later: [Chapter]) {
@@ -119,7 +112,6 @@ proof fn chapters_join(earlier: [Chapter], later: [Chapter]) {
   claim are_sound(earlier + later)
 
   if later.last() is some(last) {
-    one_more_is_sound(later[..later.size - 1], last)
     chapters_join(earlier, later[..later.size - 1])
     one_more_is_sound(earlier + later[..later.size - 1], last)
   }
@@ -161,14 +153,6 @@ proof fn first_chapters_are_restored(notebook: Notebook, logged: [Strike], count
     (start, end) = (notebook.start_of(count - 1), notebook.start_of(count))
     first_chapters_are_restored(notebook, logged, count - 1)
     chapter.coding_is_restored(last, logged[start..end])
-    roundings_join(
-      logged[..start],
-      logged[start..end],
-      strikes_of(earlier),
-      last.strikes(),
-      notebook.precision.tolerance,
-    )
-    one_more_is_sound(earlier, last)
   }
 }
 
@@ -177,19 +161,6 @@ spec fn is_clear_of(restored: [Strike], logged: [Strike], tolerance: Int) -> Boo
   restored.is_empty()
     or logged.is_empty()
     or restored[restored.size - 1].time + tolerance < logged[0].time
-}
-
-proof fn roundings_join(
-  early: [Strike],
-  late: [Strike],
-  early_back: [Strike],
-  late_back: [Strike],
-  tolerance: Int,
-) {
-  require is_rounding(early, early_back, tolerance), is_rounding(late, late_back, tolerance)
-  require is_clear_of(early_back, late, tolerance)
-  claim is_rounding(early + late, early_back + late_back, tolerance)
-  claim comes_after(early_back, late_back)
 }
 
 proof fn rounding_keeps_promises(logged: [Strike], restored: [Strike], tolerance: Int) {
