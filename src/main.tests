@@ -542,9 +542,9 @@ test "adds that run at once act as if they took turns" with scenarios {
   with_notebook(() => check_concurrent("add monday book", second))
 }
 
-// These were packed by the first release, and stand for the notebooks that people already have.
-// Restoring depends on every constant of the pulse, the habits and the codes, so if a log here
-// stops matching, mend the code and not the table. test/saved/logs.py says what's in them.
+// These stand for the notebooks that people already have. All but `grown` are from the first
+// release. Restoring depends on every constant of the pulse, the habits and the codes, so if a log
+// here stops matching, mend the code and not the table. test/saved/logs.py says what's in them.
 const saved_notebooks = embed "../test/saved/"
 
 table Saved    | strike_count: Int | log_crc: u32 | grid_crc: u32 {
@@ -557,6 +557,7 @@ table Saved    | strike_count: Int | log_crc: u32 | grid_crc: u32 {
   five_places  | 1_628             | 0xb8d46b52   | 0x4e3dd111
   micros       | 3_043             | 0x6a99b1dc   | 0x67c8de90
   two_chapters | 263_203           | 0xbe1744dc   | 0x9a445c15
+  grown        | 3_000             | 0x24c206de   | 0xacc0322a
 }
 
 fn saved_bytes(name: Str) -> List<u8> {
@@ -589,7 +590,7 @@ test "an empty notebook, which `pack` used to make, still restores and draws" wi
 }
 
 test "saved notebooks can be added to, and keep their strikes and grids" with scenarios {
-  name = each("empty", "seconds", "millis", "micros", "five_places")
+  name = each("empty", "seconds", "millis", "micros", "five_places", "grown")
   with_tool(() => {
     write_file("book", saved_bytes(name))
     expect run_command("add - book", input: "99999999990,L,1\n") == added("1 strike, skipped 0")

@@ -153,6 +153,17 @@ test "a last chapter that restores, but that we wouldn't have written, is left a
   expect open(add(bytes, late_log).bytes).chapters[1] == odd
 }
 
+test "the check on an addition notices a strike that's lost or changed, old or new" {
+  (book, stored) = (open(sample_bytes), unpack(sample_bytes).strikes)
+  grown = add(sample_bytes, late_log).bytes
+  expect is_extension(grown, book, stored, late_log.strikes)
+  expect not is_extension(sample_bytes, book, stored, late_log.strikes)
+  expect not is_extension(grown, book, stored, scramble(2_000_000, 5))
+  expect not is_extension(grown, book, stored[..stored.size - 1], late_log.strikes)
+  without_first = Notebook { ..book, chapters: open(grown).chapters[1..] }.to_bytes()
+  expect not is_extension(without_first, book, stored, late_log.strikes)
+}
+
 test "days that are added one by one take just the bytes that they would if packed at once" {
   days = List.filled_by(5, day => time_step(86_400_000 * day + 1000, 6, 500.0, 1.0, 6.0))
   tolerance: Tolerance = each(0, 5_000, 1_000_000)

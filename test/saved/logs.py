@@ -59,6 +59,10 @@ LOGS = {
     "five_places": ("12ms", lambda: wild(6, 5, 1500, time=99_990_000_000)),
     "micros": ("0s", lambda: wild(7, 6, 3000)),
     "two_chapters": ("10ms", long),
+
+    # This one is version 2. The first 1,000 lines were packed, and then each 1,000 more were added.
+    "grown": ("5ms", lambda: (wild(10, 2, 1000)[:1000] + wild(11, 4, 1000, time=1_800_000_000)[:1000]
+                              + wild(12, 3, 1000, time=1_900_000_000)[:1000])),
 }
 
 tolerance, lines = LOGS[sys.argv[1]]
