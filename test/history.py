@@ -67,7 +67,8 @@ def check_promises(restored_path):
             restored, restored_foot, restored_strength = parse(next(back))
             assert restored_foot == foot and abs(restored - logged) <= TOLERANCE_MS, line
             assert 16 * abs(restored_strength - strength) <= strength, line
-            assert restored > last_restored if logged > last_logged else restored == last_restored, line
+            is_later = logged > last_logged
+            assert restored > last_restored if is_later else restored == last_restored, line
             count, last_logged, last_restored = count + 1, logged, restored
         assert back.read() == ""
     return count

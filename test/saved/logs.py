@@ -61,8 +61,11 @@ LOGS = {
     "two_chapters": ("10ms", long),
 
     # This one is version 2. The first 1,000 lines were packed, and then each 1,000 more were added.
-    "grown": ("5ms", lambda: (wild(10, 2, 1000)[:1000] + wild(11, 4, 1000, time=1_800_000_000)[:1000]
-                              + wild(12, 3, 1000, time=1_900_000_000)[:1000])),
+    "grown": ("5ms", lambda: (
+        wild(10, 2, 1000)[:1000]
+        + wild(11, 4, 1000, time=1_800_000_000)[:1000]
+        + wild(12, 3, 1000, time=1_900_000_000)[:1000]
+    )),
 }
 
 tolerance, lines = LOGS[sys.argv[1]]
