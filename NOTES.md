@@ -1,12 +1,15 @@
 # Notes
 
 ## Open questions
-None.
+- When the clocks go back, the wall clock shows an hour twice, so plain `--local` times could print
+  two strikes alike, against rules 3 and 14. So the second time around, and only then, a time ends
+  with its offset from UTC, as in `2026-11-01 01:30:00.000-05:00`. A spreadsheet may take those
+  cells for text. Is that the mark that you want?
 
 ## Rules that must always hold
 1. Every strike comes back, on the same foot and in the same order.
 2. No strike comes back further from its logged time than the tolerance that I chose.
-3. Two strikes at different times never come back at the same time.
+3. Two strikes at different times never come back at the same time, even with `--local`.
 4. A phrase uses free timing whenever that takes fewer bits than the best beat that was found.
 5. My soft taps are rounded more finely than my loud ones, and a louder tap never comes back softer
    than a quieter one.
@@ -22,6 +25,7 @@ None.
     promises, across the join too. It skips only strikes that match the notebook's last ones.
 13. After a refusal, a crash or a full disk, a notebook is as it was or has the whole addition. Adds
     that run at once act as if they took turns.
+14. Each line of `restore --local` stands for the same strike as that line of `restore` without it.
 
 ## Other rules
 - A log's times have to be below 10^11 seconds. Blank lines, even with spaces or tabs, and
@@ -50,6 +54,9 @@ None.
 - In a grid, loud and soft are relative to the phrase's median strength.
 - `--from` and `--to` include their days, and go by when a phrase starts, in the local time zone.
   `--from` after `--to` is a bad command line, and equal days are fine. They work alike for `grid`,
-  `restore` and `days`. Without them, `restore` doesn't look at the time zone.
+  `restore` and `days`. Without them or `--local`, `restore` doesn't look at the time zone.
+- A `--local` time depends only on its strike, the notebook's decimals and the time zone. So it has
+  an offset whenever the clock has shown it before, even if no strike came the first time. An offset
+  has seconds only if it isn't whole minutes.
 - Nothing is printed for a damaged notebook.
 - Packing to a file that already holds the very same notebook succeeds.
