@@ -2,6 +2,8 @@
 part proofs/strikes
 
 import parallel
+import zone { Zone }
+import ./wall_clock
 
 pub const second = 1_000_000
 pub const header = "time,foot,strength"
@@ -176,21 +178,23 @@ pub proof fn line_is_exact(strike: Strike, places: Places) {
   number_reads_back(strike.strength, 0)
 }
 
-pub fn format(strikes: [Strike], places: Places) -> List<u8> {
+// Times are in Unix seconds, unless there's a zone for the studio's wall clock.
+pub fn format(strikes: [Strike], places: Places, studio: Zone? = none) -> List<u8> {
   proved require are_whole_ticks(strikes, places)
   claim result == lines_of(strikes, places)
 
-  tick = tick_of(places)
   var out = List<u8>()
   for at, strike in strikes {
     invariant out == lines_of(strikes[..at], places)
 
-    out.extend_number(strike.time / second, 10)
-    if places > 0 {
-      // A leading 1 keeps the decimals' leading zeros, and then makes way for the point.
-      point = out.size
-      out.extend_number((second + strike.time % second) / tick, 10)
-      out[point] = '.'
+    if studio is some(local) {
+      reading = wall_clock.reading_at(local, strike.time / second)
+      wall_clock.put_wall(edit out, reading.wall)
+      put_decimals(edit out, strike.time, places)
+      if reading.offset is some(offset) { wall_clock.put_offset(edit out, offset) }
+    } else {
+      out.extend_number(strike.time / second, 10)
+      put_decimals(edit out, strike.time, places)
     }
 
     out.extend([',', strike.foot.letter, ','])
@@ -199,6 +203,15 @@ pub fn format(strikes: [Strike], places: Places) -> List<u8> {
   }
 
   out
+}
+
+fn put_decimals(edit out: List<u8>, time: Time, places: Places) {
+  if places == 0 { return }
+
+  // A leading 1 keeps the decimals' leading zeros, and then makes way for the point.
+  point = out.size
+  out.extend_number((second + time % second) / tick_of(places), 10)
+  out[point] = '.'
 }
 
 const piece_size = 1 << 14
