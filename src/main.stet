@@ -4,7 +4,7 @@ import io
 import streams
 import system
 import time
-import zone
+import zone { Zone }
 import ./calendar { Days }
 import ./chapter { Performance }
 import ./diary
@@ -45,12 +45,16 @@ data Options { command: Command }
 type Command =
   | pack(log: cli.FileOrDash, notebook: cli.File, Pack)  // store a log of time,foot,strength lines
   | add(log: cli.FileOrDash, notebook: cli.File)  // add a log's new strikes to a notebook
-  | restore(notebook: cli.FileOrDash, Dates)  // print the log that a notebook holds
+  | restore(notebook: cli.FileOrDash, Dates, Restore)  // print the log that a notebook holds
   | grid(notebook: cli.FileOrDash, Dates)  // print a notebook's phrases as rhythm grids
   | days(notebook: cli.FileOrDash, Dates)  // list how many strikes and phrases each day has
 
 data Pack {
   tolerance: Tolerance = 5ms,  // how far a restored strike may be from its logged time
+}
+
+data Restore {
+  local: Bool,  // give each time as a local date and time of day, not in Unix seconds
 }
 
 data Dates {
@@ -155,7 +159,7 @@ spec fn text_of(some_strikes: [Strike], places: Places) -> [u8] {
 }
 
 // Goes a batch at a time, so that the whole text is never in memory.
-fn print_log(log: Log) {
+fn print_log(log: Log, studio: Zone?) {
   proved require strikes.are_whole_ticks(log.strikes, log.places)
   claim if succeeds { io.printed() == text_of(log.strikes, log.places) }
 
@@ -166,13 +170,13 @@ fn print_log(log: Log) {
     invariant at <= log.strikes.size and io.printed() == text_of(log.strikes[..at], log.places)
 
     end = min(at + (1 << 18), log.strikes.size)
-    print_pieces(strikes.format_in_pieces(log.strikes[at..end], log.places))
+    print_pieces(strikes.format_in_pieces(log.strikes[at..end], log.places, studio))
     proof strikes.lines_join(log.strikes, at, end, log.places)
     at = end
   }
 }
 
-fn restore(from: Path?) {
+fn restore(from: Path?, studio: Zone?) {
   claim if succeeds {
     any notebook.unpack(unpacked) returned log {
       io.printed() == text_of(log.strikes, log.places)
@@ -182,13 +186,14 @@ fn restore(from: Path?) {
 
   bytes = io.reader_or_stdin(from).read_all()
   log = notebook.unpack(bytes) catch e { fail BadInput { message: "{e}" } }
-  print_log(log)
+  print_log(log, studio)
 }
 
-fn local_days(dates: Dates) -> Days {
-  local = zone.local(system.time_zone()) catch e { fail BadInput { message: "{e}" } }
-  Days { zone: local, from: dates.from, to: dates.to }
+fn local_zone() -> Zone {
+  zone.local(system.time_zone()) catch e { fail BadInput { message: "{e}" } }
 }
+
+fn local_days(dates: Dates) -> Days { Days { zone: local_zone(), from: dates.from, to: dates.to } }
 
 // Reads a notebook, and returns its precision and what `note` made of each chapter's phrases.
 fn read_phrases<Page: Copy + Owned>(
@@ -202,7 +207,7 @@ fn read_phrases<Page: Copy + Owned>(
   (book.precision, pages)
 }
 
-fn restore_days(from: Path?, days: Days) {
+fn restore_days(from: Path?, days: Days, studio: Zone?) {
   (precision, pages) = read_phrases(from, List<Strike>(), (edit page, performance) => {
     if days.start_of(performance.strikes) is not none { page.extend(performance.strikes) }
   })
@@ -210,7 +215,7 @@ fn restore_days(from: Path?, days: Days) {
   log = Log { places: precision.places, strikes: pages.join([]) }
   tick = strikes.tick_of(log.places)
   if log.strikes.any(strike => strike.time % tick != 0) { panic("a restored time is whole ticks") }
-  print_log(log)
+  print_log(log, studio)
 }
 
 fn print_grids(from: Path?, days: Days) {
@@ -237,8 +242,12 @@ fn run(command: Command) {
   match command {
     :pack(from, to, options) => pack(from.path(), to.path(), options.tolerance)
     :add(from, to) => add_log(from.path(), to.path())
-    :restore(from, Dates { from: none, to: none }) => restore(from.path())
-    :restore(from, dates) => restore_days(from.path(), local_days(dates))
+    :restore(from, Dates { from: none, to: none }, options) =>
+      restore(from.path(), if options.local { local_zone() } else { none })
+    :restore(from, dates, options) => {
+      days = local_days(dates)
+      restore_days(from.path(), days, if options.local { days.zone } else { none })
+    }
     :grid(from, dates) => print_grids(from.path(), local_days(dates))
     :days(from, dates) => print_days(from.path(), local_days(dates))
   }

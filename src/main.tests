@@ -307,13 +307,14 @@ test "restore picks whole phrases, by the local day on which each starts" with s
   })
 }
 
-test "restore only needs the time zone if it's asked for some days" with scenarios {
+test "restore only needs the time zone if it's asked for some days or local times" with scenarios {
   with_tool(() => {
     expect run_command("pack log book -t 0s").exit_code == 0
     expect run_command("TZ=No/Where restore book") == CommandResult { stdout: short_log }
     refusal = run_command("TZ=No/Where grid book")
     expect refusal.exit_code == 1
     expect run_command("TZ=No/Where restore book --to 1970-01-01") == refusal
+    expect run_command("TZ=No/Where restore book --local") == refusal and refusal.stdout == ""
     expect run_command("TZ=No/Where days book") == refusal
   })
 }
@@ -374,6 +375,92 @@ test "restore, grid and days agree on what each day has" with scenarios {
   })
 }
 
+test "restore --local gives each strike its own date and time of day" with scenarios {
+  log = """
+    time,foot,strength
+    1772388000.000,R,512
+    1772388000.331,L,165
+    1772409599.999,R,9
+    1772409600.250,L,12
+    1772409600.250,R,15
+    1772442305.007,L,3
+
+    """
+  evening = """
+    time,foot,strength
+    2026-03-01 18:00:00.000,R,544
+    2026-03-01 18:00:00.331,L,168
+    2026-03-01 23:59:59.999,R,9
+    2026-03-02 00:00:00.250,L,12
+    2026-03-02 00:00:00.250,R,15
+
+    """
+  morning = "2026-03-02 09:05:05.007,L,3\n"
+  with_tool(() => {
+    write_file("log.csv", log)
+    expect run_command("pack log.csv n.tap -t 0s").stdout == "packed 6 strikes into 45 bytes\n"
+    expect run_command("restore n.tap --local") == CommandResult { stdout: evening + morning }
+    expect run_command("restore --local n.tap --to 2026-03-01") == CommandResult { stdout: evening }
+    expect run_command("restore --local n.tap --from 2026-03-02").stdout == header + morning
+    expect run_command("restore --local n.tap --from 2026-03-03")
+      == CommandResult { stdout: header }
+    expect run_command("TZ=PST8 restore --local n.tap --from 2026-03-02").stdout
+      == "{header}2026-03-02 01:05:05.007,L,3\n"
+  })
+}
+
+test "local times gain decimals when the notebook does" with scenarios {
+  with_tool(() => {
+    write_file("log.csv", "{header}0,L,1\n1835427909,R,2\n")
+    expect run_command("pack log.csv n.tap -t 0s").stdout == "packed 2 strikes into 27 bytes\n"
+    expect run_command("restore n.tap --local")
+      == CommandResult { stdout: "{header}1970-01-01 00:00:00,L,1\n2028-02-29 09:05:09,R,2\n" }
+    expect run_command("add - n.tap", input: "1861919999.000042,L,7\n")
+      == added("1 strike, skipped 0")
+    expect run_command("restore n.tap --local").stdout == """
+      time,foot,strength
+      1970-01-01 00:00:00.000000,L,1
+      2028-02-29 09:05:09.000000,R,2
+      2028-12-31 23:59:59.000042,L,7
+
+      """
+  })
+}
+
+test "strikes that the wall clock showed alike print apart, whichever days are asked for"
+    with scenarios {
+  with_tool(() => {
+    log = "859200,L,1\n861600,L,1\n862800,L,1\n865200,L,1\n865800,L,1\n"
+    expect run_command("pack - book -t 0s", input: log).exit_code == 0
+    expect run_command("{falls_back} restore book --local").stdout == """
+      time,foot,strength
+      1970-01-10 23:40:00,L,1
+      1970-01-11 00:20:00,L,1
+      1970-01-10 23:40:00+00:00,L,1
+      1970-01-11 00:20:00+00:00,L,1
+      1970-01-11 00:30:00,L,1
+
+      """
+    expect run_command("{falls_back} restore book --local --to 1970-01-10").stdout
+      == "{header}1970-01-10 23:40:00,L,1\n1970-01-10 23:40:00+00:00,L,1\n"
+  })
+}
+
+test "only restore takes --local, and no command reads its lines" with scenarios {
+  with_tool(() => {
+    expect run_command("pack log book").exit_code == 0
+    expect run_command("restore --help").stdout.contains("\n  --local ")
+    for command in ["pack log new", "add log book", "grid book", "days book"] {
+      expect run_command("{command} --local") == failure(2, "unknown option --local (see --help)")
+    }
+
+    for command in ["pack - new", "add - book"] {
+      expect run_command(command, input: "{header}2026-03-03 18:00:00.000,R,544\n")
+        == failure(1, "line 2: {strikes.Problem.bad_time.message}")
+    }
+  })
+}
+
 // The first day's chapter is sound in each of these, and all but the first have a right checksum.
 fn damaged_notebooks() -> List<List<u8>> {
   days =
@@ -394,7 +481,7 @@ test "every command refuses a damaged notebook, whichever days are asked for" wi
   with_tool(() => {
     for bytes in damaged_notebooks() {
       write_file("book", bytes)
-      for command in ["restore", "grid", "days"] {
+      for command in ["restore", "restore --local", "grid", "days"] {
         for days in ["", " --to 1970-01-01", " --from 2000-01-01"] {
           expect run_command("{command} book{days}") == failure(1, "the notebook is damaged")
         }
@@ -581,9 +668,33 @@ test "saved notebooks restore and draw as they always did" with scenarios {
   })
 }
 
+// Turns a line of `restore --local` back into Unix seconds, by the library's reader of ISO 8601.
+fn in_unix_seconds(line: Str, studio: Zone) -> Text {
+  (column, some(rest)) = line.cut(',') else panic("a line has commas")
+  parsed = zone.parse_iso8601(column) else panic("{column} isn't a time")
+  (:unique(moment) | :ambiguous(moment, _)) = parsed.moment_in(studio) else panic("it was skipped")
+  places = column.cut('.').1?.skip(0, ascii_set("0123456789")) else 0
+  decimals = ".{(moment.micros() % 1_000_000).zero_pad(6)}"
+  "{moment.seconds()}{if places == 0 { "" } else { decimals[..1 + places] }},{rest}"
+}
+
+test "each local line of a saved notebook stands for the same strike as that line of its log"
+    with scenarios {
+  saved = each(Saved.all)
+  rule = "EST5EDT,M3.2.0,M11.1.0"
+  studio = zone.parse_posix(rule) else panic("it's a good rule")
+  with_tool(() => {
+    log = printed_from_saved("restore", saved.name)
+    local = printed_from_saved("TZ={rule} restore --local", saved.name)
+    lines = local.lines()[1..].map(line => "{in_unix_seconds(line, studio)}\n")
+    expect header + lines.join("") == log
+  })
+}
+
 test "an empty notebook, which `pack` used to make, still restores and draws" with scenarios {
   with_tool(() => {
     expect printed_from_saved("restore", "empty") == "time,foot,strength\n"
+    expect printed_from_saved("restore --local", "empty") == "time,foot,strength\n"
     expect printed_from_saved("grid", "empty") == grid.legend
     expect printed_from_saved("days", "empty") == "tolerance 5ms\ntotal  0 strikes, 0 phrases\n"
   })

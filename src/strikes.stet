@@ -217,12 +217,12 @@ fn put_decimals(edit out: List<u8>, time: Time, places: Places) {
 const piece_size = 1 << 14
 
 // Formats strikes on all cores.
-pub fn format_in_pieces(strikes: [Strike], places: Places) -> List<List<u8>> {
+pub fn format_in_pieces(strikes: [Strike], places: Places, studio: Zone?) -> List<List<u8>> {
   proved require are_whole_ticks(strikes, places)
   claim result.flat_map(piece => piece) == lines_of(strikes, places)
 
   parts = strikes.chunks(piece_size).list()
-  pieces = parallel.map(parts, part => format(part, places))
+  pieces = parallel.map(parts, part => format(part, places, studio))
   prove parts.flat_map(part => part) == strikes
   prove every count in 0..parts.size + 1 {
     pieces[..count].flat_map(piece => piece)
