@@ -154,24 +154,25 @@ fn print_pieces(pieces: [List<u8>]) {
   io.with_stdout(add => for piece in pieces { add(piece) })
 }
 
-spec fn text_of(some_strikes: [Strike], places: Places) -> [u8] {
-  strikes.header.bytes + ['\n'] + strikes.lines_of(some_strikes, places)
+spec fn text_of(some_strikes: [Strike], places: Places, studio: Zone?) -> [u8] {
+  strikes.header.bytes + ['\n'] + strikes.lines_of(some_strikes, places, studio)
 }
 
 // Goes a batch at a time, so that the whole text is never in memory.
 fn print_log(log: Log, studio: Zone?) {
   proved require strikes.are_whole_ticks(log.strikes, log.places)
-  claim if succeeds { io.printed() == text_of(log.strikes, log.places) }
+  claim if succeeds { io.printed() == text_of(log.strikes, log.places, studio) }
 
   print_pieces([concat([strikes.header, "\n"])])
   var at = 0
   while at < log.strikes.size {
     // No strike is skipped or repeated where two batches meet.
-    invariant at <= log.strikes.size and io.printed() == text_of(log.strikes[..at], log.places)
+    invariant at <= log.strikes.size
+      and io.printed() == text_of(log.strikes[..at], log.places, studio)
 
     end = min(at + (1 << 18), log.strikes.size)
     print_pieces(strikes.format_in_pieces(log.strikes[at..end], log.places, studio))
-    proof strikes.lines_join(log.strikes, at, end, log.places)
+    proof strikes.lines_join(log.strikes, at, end, log.places, studio)
     at = end
   }
 }
@@ -179,7 +180,7 @@ fn print_log(log: Log, studio: Zone?) {
 fn restore(from: Path?, studio: Zone?) {
   claim if succeeds {
     any notebook.unpack(unpacked) returned log {
-      io.printed() == text_of(log.strikes, log.places)
+      io.printed() == text_of(log.strikes, log.places, studio)
         and any io.Reader.read_all(_, _) returned input { input == unpacked }
     }
   }

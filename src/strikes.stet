@@ -154,44 +154,63 @@ fn parse_foot(field: [u8]) -> Foot? {
 
 fn parse_strength(field: [u8]) -> u16? { u16.of(try field.parse_digits(10)) }
 
-spec fn time_text(time: Time, places: Places) -> [u8] {
-  whole = signed_decimal(time / second)
-  if places == 0 { return whole }
-  whole + ['.'] + signed_decimal((second + time % second) / tick_of(places))[1..]
+spec fn decimals_text(time: Time, places: Places) -> [u8] {
+  if places == 0 { return [] }
+  ['.'] + signed_decimal((second + time % second) / tick_of(places))[1..]
 }
 
-spec fn line_of(strike: Strike, places: Places) -> [u8] {
-  time_text(strike.time, places) + [',', strike.foot.letter, ','] + signed_decimal(strike.strength)
+spec fn time_text(time: Time, places: Places, studio: Zone?) -> [u8] {
+  local = studio else return signed_decimal(time / second) + decimals_text(time, places)
+  reading = wall_clock.reading_at(local, time / second)
+  wall_clock.text_of(reading, decimals_text(time, places))
 }
 
-pub spec fn lines_of(strikes: [Strike], places: Places) -> [u8] {
-  strikes.flat_map(strike => line_of(strike, places) + ['\n'])
+spec fn line_of(strike: Strike, places: Places, studio: Zone?) -> [u8] {
+  time_text(strike.time, places, studio)
+    + [',', strike.foot.letter, ',']
+    + signed_decimal(strike.strength)
+}
+
+pub spec fn lines_of(strikes: [Strike], places: Places, studio: Zone?) -> [u8] {
+  strikes.flat_map(strike => line_of(strike, places, studio) + ['\n'])
 }
 
 // A printed line loses nothing, so two strikes that differ never print alike.
 pub proof fn line_is_exact(strike: Strike, places: Places) {
   require strike.time % tick_of(places) == 0
-  claim says(line_of(strike, places), strike, places)
-  claim not line_of(strike, places).has('\n')
+  claim says(line_of(strike, places, none), strike, places)
+  claim not line_of(strike, places, none).has('\n')
 
   time_text_is_exact(strike.time, places)
   number_reads_back(strike.strength, 0)
 }
 
+// Nor do two times on the wall clock, whatever its zone does.
+pub proof fn local_times_differ(a: Time, b: Time, places: Places, studio: Zone) {
+  require a != b, a % tick_of(places) == 0, b % tick_of(places) == 0
+  claim time_text(a, places, studio) != time_text(b, places, studio)
+
+  spec first = wall_clock.reading_at(studio, a / second)
+  spec other = wall_clock.reading_at(studio, b / second)
+  if a / second != b / second { wall_clock.readings_differ(studio, a / second, b / second) }
+  decimals_are_exact(a, b, places)
+  wall_clock.text_is_exact(first, decimals_text(a, places), other, decimals_text(b, places))
+}
+
 // Times are in Unix seconds, unless there's a zone for the studio's wall clock.
 pub fn format(strikes: [Strike], places: Places, studio: Zone? = none) -> List<u8> {
   proved require are_whole_ticks(strikes, places)
-  claim result == lines_of(strikes, places)
+  claim result == lines_of(strikes, places, studio)
 
   var out = List<u8>()
   for at, strike in strikes {
-    invariant out == lines_of(strikes[..at], places)
+    invariant out == lines_of(strikes[..at], places, studio)
 
     if studio is some(local) {
       reading = wall_clock.reading_at(local, strike.time / second)
       wall_clock.put_wall(edit out, reading.wall)
       put_decimals(edit out, strike.time, places)
-      if reading.offset is some(offset) { wall_clock.put_offset(edit out, offset) }
+      wall_clock.put_offset(edit out, reading.offset)
     } else {
       out.extend_number(strike.time / second, 10)
       put_decimals(edit out, strike.time, places)
@@ -206,6 +225,8 @@ pub fn format(strikes: [Strike], places: Places, studio: Zone? = none) -> List<u
 }
 
 fn put_decimals(edit out: List<u8>, time: Time, places: Places) {
+  claim out == old out + decimals_text(time, places)
+
   if places == 0 { return }
 
   // A leading 1 keeps the decimals' leading zeros, and then makes way for the point.
@@ -219,14 +240,14 @@ const piece_size = 1 << 14
 // Formats strikes on all cores.
 pub fn format_in_pieces(strikes: [Strike], places: Places, studio: Zone?) -> List<List<u8>> {
   proved require are_whole_ticks(strikes, places)
-  claim result.flat_map(piece => piece) == lines_of(strikes, places)
+  claim result.flat_map(piece => piece) == lines_of(strikes, places, studio)
 
   parts = strikes.chunks(piece_size).list()
   pieces = parallel.map(parts, part => format(part, places, studio))
   prove parts.flat_map(part => part) == strikes
   prove every count in 0..parts.size + 1 {
     pieces[..count].flat_map(piece => piece)
-      == lines_of(parts[..count].flat_map(part => part), places)
+      == lines_of(parts[..count].flat_map(part => part), places, studio)
   }
 
   pieces

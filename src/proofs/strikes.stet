@@ -2,11 +2,20 @@ part of strikes
 
 proof fn time_text_is_exact(time: Time, places: Places) {
   require time % tick_of(places) == 0
-  claim time_in(time_text(time, places)) == (time, places)
-  claim every byte in time_text(time, places) { byte == '.' or '0' <= byte <= '9' }
+  claim time_in(time_text(time, places, none)) == (time, places)
+  claim every byte in time_text(time, places, none) { byte == '.' or '0' <= byte <= '9' }
 
   number_reads_back(time / second, 0)
   leading_one(time % second / tick_of(places), places)
+}
+
+proof fn decimals_are_exact(a: Time, b: Time, places: Places) {
+  require a % tick_of(places) == 0, b % tick_of(places) == 0
+  claim decimals_text(a, places).size == decimals_text(b, places).size
+  claim if decimals_text(a, places) == decimals_text(b, places) { a % second == b % second }
+
+  leading_one(a % second / tick_of(places), places)
+  leading_one(b % second / tick_of(places), places)
 }
 
 // A number that has a 1 put above it is printed as that 1, and then with all of its leading zeros.
@@ -21,10 +30,10 @@ proof fn leading_one(number: Int, width: Int) {
   if width > 0 { leading_one(number / 10, width - 1) }
 }
 
-pub proof fn lines_join(strikes: [Strike], at: Int, end: Int, places: Places) {
+pub proof fn lines_join(strikes: [Strike], at: Int, end: Int, places: Places, studio: Zone?) {
   require 0 <= at <= end <= strikes.size
-  claim lines_of(strikes[..end], places)
-    == lines_of(strikes[..at], places) + lines_of(strikes[at..end], places)
+  claim lines_of(strikes[..end], places, studio)
+    == lines_of(strikes[..at], places, studio) + lines_of(strikes[at..end], places, studio)
 }
 
 pub proof fn more_places(strikes: [Strike], places: Places, more: Places) {
