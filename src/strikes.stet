@@ -192,6 +192,8 @@ pub proof fn local_times_differ(a: Time, b: Time, places: Places, studio: Zone) 
 
   spec first = wall_clock.reading_at(studio, a / second)
   spec other = wall_clock.reading_at(studio, b / second)
+
+  // The two differ in their second, and so in their reading, or else in their decimals.
   if a / second != b / second { wall_clock.readings_differ(studio, a / second, b / second) }
   decimals_are_exact(a, b, places)
   wall_clock.text_is_exact(first, decimals_text(a, places), other, decimals_text(b, places))

@@ -9,6 +9,7 @@ pub proof fn text_is_exact(a: Reading, a_decimals: [u8], b: Reading, b_decimals:
   require a.wall.time.ms == 0, b.wall.time.ms == 0, a_decimals.size == b_decimals.size
   claim if text_of(a, a_decimals) == text_of(b, b_decimals) { a == b and a_decimals == b_decimals }
 
+  // All before the offset has a fixed width, so equal texts have equal parts.
   wall_text_is_exact(a.wall, b.wall)
   offset_text_is_exact(a.offset)
   offset_text_is_exact(b.offset)
@@ -19,8 +20,6 @@ proof fn wall_text_is_exact(a: LocalTime, b: LocalTime) {
   claim wall_text(a).size == wall_text(b).size
   claim if wall_text(a) == wall_text(b) { a == b }
 
-  time.date_text_round_trip(a.date, [])
-  time.date_text_round_trip(b.date, [])
   time.time_of_day_text_parses_back(a.time)
   time.time_of_day_text_parses_back(b.time)
 }
