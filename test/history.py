@@ -16,6 +16,9 @@ ADDED_DAYS = int(sys.argv[2]) if len(sys.argv) > 2 else 20
 TOLERANCE_MS = 5
 os.environ["TZ"] = "UTC0"
 
+# The dancer practices from 18:00 UTC. In this zone, that's in the hour that October repeats.
+STUDIO_ZONE = "AAA-7BBB,M3.5.0,M10.5.0"
+
 
 def run(*arguments, output):
     start = time.monotonic()
@@ -98,3 +101,20 @@ assert sum(sizes) == count
 assert 0.93 < on_a_beat / count < 0.98
 assert swings[len(swings) // 2] == 63
 assert bits < 7.3
+
+# Local times are compared with the C library's.
+os.environ["TZ"] = STUDIO_ZONE
+time.tzset()
+run("restore", "book.tap", "--local", output="local.csv")
+repeat_count = 0
+with open("back.csv") as back, open("local.csv") as local:
+    assert next(local) == next(back)
+    for line in back:
+        seconds, decimals, rest = int(line[:10]), line[10:14], line[14:]
+        wall = time.localtime(seconds)
+        is_repeat = time.localtime(seconds - 3600)[:6] == wall[:6]
+        offset = "+07:00" if is_repeat else ""
+        assert next(local) == time.strftime("%Y-%m-%d %H:%M:%S", wall) + decimals + offset + rest
+        repeat_count += is_repeat
+    assert local.read() == ""
+assert repeat_count > 0 or DAYS < 365

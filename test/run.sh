@@ -60,6 +60,7 @@ test -L race/link.tap
 
 # Everything else that prints does the same.
 expect_lost_output restore book.tap
+expect_lost_output restore book.tap --local
 expect_lost_output grid book.tap
 expect_lost_output days book.tap
 expect_lost_output --help
