@@ -38,3 +38,44 @@ Each of these follows README.md or NOTES.md, but could hurt. The worst is first.
 5. **A grid's tempo and swing can mislead.** An exact 100 bpm in quarter notes, at `0s`, is headed
    `50 bpm`, and 45 is headed `120 bpm`. An exact 64% swing at 120 bpm prints as 63% at 5ms, and as
    60% at 20ms.
+
+## 2027-01-09, at 8f6f76f
+**No bug found.** This second review used a release build, and looked where the first hadn't.
+
+### What was tried
+- 1,840 runs of `pack`, `add`, `restore --local` and `days`, each with one file system call made to
+  fail, or to kill the program. The notebook was always as it was or whole, every success was right,
+  and repeating a failed `pack` or `add` gave the usual result.
+- Builds of 6226cb3 (the first), b36329c (before `add`) and b15a55f (before `--local`), against
+  today's, on 1,000 random histories. They pack the same bytes, and read each other's notebooks as
+  README.md says. Without `--local`, the answers were those of b15a55f.
+- 51 million strikes in odd rhythms, with no panic or hang in the search. Each grid's feet, counts,
+  accents and swing were checked against `restore`, apart from phrases with ten strikes in a place.
+- `--local` and `days` in 598 time zones, against Python's, around each change of the clocks from
+  1970 to 2044 and in 5136 and 5137. The `right/` zones and `TZ=localtime` are refused.
+- Ten years on one core (10 s to pack, and the same bytes), restored a year at a time, and with
+  `--local` in zones with awkward rules (about 1 s). Five million strikes with no pause.
+- Closed and non-blocking streams, a log that comes a byte at a time, one that's emptied or grows as
+  it's read, and a 256 MB line. `add` keeps a notebook's owner, mode and extended attributes.
+
+### For the owner to decide
+The docs allow each of these, or the program can't see it, but it could hurt. The worst is first.
+
+1. **The last review's item 2 is easy to meet, and doesn't clear by itself.** Pack the start of a
+   day from test/dancer.py, up to a random line, and then add the whole day. That's refused for 1%
+   of the lines up to 20ms, 2% at 50ms and 19% at 100ms. Adding a growing log after each new line,
+   at 5ms, stuck at the first jump, and all of the 1,994 adds from there on were refused.
+2. **A foot that's always late can be stored as a different rhythm.** Dance swung eighths at 120
+   bpm, with the off-beat at 300 ms, the feet going R L L R, and the left always 40 ms late. Pack
+   200 such phrases of 16 beats, at 5ms. Even the last has three of its first four beats drawn as
+   straight eighths, and is headed `swing 64%`. The notebook takes 1,824 bytes, against 728 with the
+   foot 30 ms late. With 4 ms of jitter and less regular feet, 20 ms is enough for that, and makes
+   the notebook 40% bigger, even after 64,000 strikes. At 10 ms the habit is learned, and is free.
+3. **Restoring and packing again at `0s`, the last review's way out, has a price.** The notebook's
+   tolerance is then `0s` for good, so later days take more room. And its times are no longer the
+   floor's, so the whole grown log is refused from then on. Only the new lines can be added.
+4. **Two hard links to a notebook part without a warning.** Add Monday by one name and Tuesday by
+   the other. Both succeed, and neither file has both days. Tuesday's file then refuses Monday.
+5. **A cut log that's joined to another can give a strike that nobody danced.** Join a log that ends
+   in the unfinished line `1` to one that's just `1772474400.000,R,500`. That packs as a strike in
+   the year 2343. It's refused if the second log has a second strike.
