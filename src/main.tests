@@ -564,6 +564,37 @@ test "a notebook grows with the floor's log, and its days can be looked up" with
   })
 }
 
+test "a log that was packed between the two feet of a jump can be added once it has grown"
+    with scenarios {
+  start = "1772388000.000,R,500\n1772388000.500,R,500\n"
+  with_tool(() => {
+    write_file("grown.csv", "{start}1772388000.500,L,500\n1772388100.000,R,9\n")
+    expect run_command("pack - n.tap -t 0s", input: start).stdout
+      == "packed 2 strikes into 28 bytes\n"
+    expect run_command("add grown.csv n.tap") == added("2 strikes, skipped 2")
+    expect run_command("add grown.csv n.tap") == added("0 strikes, skipped 4")
+    expect run_command("restore n.tap").stdout == """
+      time,foot,strength
+      1772388000.000,R,496
+      1772388000.500,R,496
+      1772388000.500,L,496
+      1772388100.000,R,9
+
+      """
+  })
+}
+
+test "so can one whose next strike is like the last, and within the tolerance of it"
+    with scenarios {
+  start = "100.000,R,500\n103.000,R,500\n"
+  with_tool(() => {
+    expect run_command("pack - wide.tap -t 1s", input: start).stdout
+      == "packed 2 strikes into 22 bytes\n"
+    expect run_command("add - wide.tap", input: "{start}103.020,R,500\n107.000,R,9\n")
+      == added("2 strikes, skipped 2")
+  })
+}
+
 test "an add that's refused, or has nothing to add, leaves the notebook as it is" with scenarios {
   with_tool(() => {
     expect run_command("pack log book").exit_code == 0
