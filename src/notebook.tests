@@ -119,6 +119,32 @@ test "however often I add, old phrases stay as they are and new strikes survive"
   }
 }
 
+// The floor may be read between any two lines, as often as I like. The log opens with a lone
+// strike, so that it starts well before the notebook's end.
+test "a growing log can always be added, and comes back as if it had been packed at once" (
+  spurts: [List<(Gap, Foot, u16)>; 5],
+  places: Places,
+  tolerance: Tolerance,
+  chapter_size: ChapterSize,
+) {
+  opening = [0, 3_000_000].map(time => Strike { time, foot: :left, strength: 9 })
+  var log = Log { places, strikes: opening }, bytes = pack(log, tolerance, chapter_size)
+  for spurt in spurts {
+    (count, end) = (log.strikes.size, log.strikes[log.strikes.size - 1].time)
+    for strike in log_of(spurt.first_items(30), places).strikes {
+      log.strikes.push(Strike { ..strike, time: end + strike.time })
+    }
+
+    addition = add(bytes, log, chapter_size)
+    expect addition.skipped == count
+    expect_matches(log, unpack(addition.bytes), tolerance)
+    old_phrases = phrases_of(bytes)
+    expect phrases_of(addition.bytes)[..old_phrases.size] == old_phrases
+    expect add(addition.bytes, log) == Addition { ..addition, skipped: log.strikes.size }
+    bytes = addition.bytes
+  }
+}
+
 // Has a chapter on a beat, and one in free timing.
 const sample_log = Log {
   places: 3,

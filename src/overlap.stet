@@ -28,6 +28,13 @@ pub spec fn are_last(stored: [Strike], logged: [Strike], tolerance: Int) -> Bool
   }
 }
 
+// Whether the log starts too long before the notebook's last strike to be taken for it.
+spec fn starts_earlier(stored: [Strike], logged: [Strike], tolerance: Int) -> Bool {
+  stored.last() is some(last)
+    and logged.first() is some(first)
+    and first.time < last.time - tolerance
+}
+
 // How many of the log's strikes to skip. Rounding can't move any of the rest back as far as the
 // notebook's last.
 pub fn size(stored: [Strike], logged: [Strike], tolerance: Tolerance) -> Size {
@@ -41,6 +48,14 @@ pub fn size(stored: [Strike], logged: [Strike], tolerance: Tolerance) -> Size {
     if has_size(stored, logged, tolerance, count) and are_last(stored, logged[..count], tolerance) {
       succeeds
     }
+  }
+
+  // Nor is a whole log that has grown, whatever came next, and no new strike is taken for an old
+  // one.
+  claim if starts_earlier(stored, logged, tolerance)
+      and stored.size <= logged.size
+      and are_last(stored, logged[..stored.size], tolerance) {
+    succeeds and result == stored.size
   }
 
   last = stored.last() else return 0
