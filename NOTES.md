@@ -22,7 +22,8 @@
 11. Adding never loses or changes a strike that's already in the notebook, however often I add, and
     old phrases keep their grids.
 12. An `add` that succeeds has saved every strike that it didn't skip, with all of `pack`'s
-    promises, across the join too. It skips only strikes that match the notebook's last ones.
+    promises, across the join too. It skips only strikes that match the notebook's last ones, and
+    repeating it changes nothing.
 13. After a refusal, a crash or a full disk, a notebook is as it was or has the whole addition. Adds
     that run at once act as if they took turns.
 14. Each line of `restore --local` stands for the same strike as that line of `restore` without it.
@@ -38,6 +39,8 @@
   even if that line was skipped. A strike is stored with the decimals that the notebook has once
   it's in, and the tolerance is rounded down to that unit. The overlap and `days` go by the
   tolerance as I chose it, to the microsecond.
+- A new strike in the overlap has to go in the notebook's last chapter. So if some other program
+  wrote that chapter in its own way, such a log is refused as an overlap that doesn't match.
 - `add` reads its log before it looks at the notebook, so if both are bad, it reports the log.
 - Strikes that were logged with the same strength come back with the same strength.
 - Strikes that are closer than twice the tolerance may come back just one such unit apart.

@@ -9,7 +9,7 @@ import ./phrase_code { PhraseCode }
 import ./range_coder { Damaged, Decoder, Encoder, Span, spent_ranks_by_bits }
 import ./search { Dancer }
 import ./strength
-import ./strikes { Strike, are_valid, are_whole_ticks, tick_of }
+import ./strikes { Strike, Time, are_valid, are_whole_ticks, tick_of }
 import ./timeline { Precision }
 
 pub data Chapter { precision: Precision, strike_count: Size, bytes: List<u8> }
@@ -111,11 +111,12 @@ spec fn State.is_cheapest(
 }
 
 // Whether each phrase after the `kept` ones was the cheapest, of free timing and all the beats that
-// the search found.
+// the search found. `last_kept` is when the kept ones' last strike was logged.
 spec fn are_cheapest(
   phrases: [Phrase],
   kept: [Phrase],
   logged: [Strike],
+  last_kept: Int,
   precision: Precision,
 ) -> Bool {
   decreases phrases.size
@@ -128,8 +129,8 @@ spec fn are_cheapest(
   state = state_after(earlier, precision)
   own = logged[start..]
   dancer = dancer_of(state.performer, state.code)
-  logged_before = time_before(logged, start, last_time(kept, precision))
-  are_cheapest(earlier, kept, logged[..start], precision)
+  logged_before = time_before(logged, start, last_kept)
+  are_cheapest(earlier, kept, logged[..start], last_kept, precision)
     and search.find_beats(own, dancer) returns _
     and state.is_cheapest(last, own, logged_before, search.find_beats(own, dancer))
 }
@@ -143,14 +144,22 @@ pub fn encode(strikes: [Strike], precision: Precision) -> Chapter {
 }
 
 // Returns this chapter with more phrases after its own, which make use of all that it has learned.
-// It's none if the chapter isn't just as this program would have written it.
-pub fn Chapter.extended(self, strikes: [Strike]) -> Chapter? {
+// It's none if the chapter isn't just as this program would have written it. With the time at which
+// its last strike was logged, the new ones may come as soon as that.
+pub fn Chapter.extended(self, strikes: [Strike], last_logged: Time? = none) -> Chapter? {
   require @strike_count + strikes.size <= Size.max_items()
   proved require are_valid(strikes, @precision.places)
-  claim if result is some(longer) { longer.continues(self, strikes) }
+  proved require if last_logged is some(time) { @may_go_on(time, strikes) }
+  claim if result is some(longer) { longer.continues(self, strikes, last_logged) }
 
-  writer = try (Writer.at_end_of(self) catch _ { none })
-  if not (writer.last_logged < (try strikes.first()).time) { return none }
+  var writer = try (Writer.at_end_of(self) catch _ { none })
+  if last_logged is some(time) {
+    proof last_time_is_last_strikes(writer.phrases, @precision)
+    writer.last_logged = time
+  } else if not (writer.last_logged < (try strikes.first()).time) {
+    return none
+  }
+
   writer.finish_with(strikes, @precision, @strike_count)
 }
 
@@ -160,6 +169,7 @@ fn Writer.at_end_of(chapter: Chapter) -> Writer? {
     writer.phrases.size <= chapter.strike_count
       and chapter.spells(writer.phrases)
       and writer.is_ready(chapter.precision)
+      and writer.last_logged == last_time(writer.phrases, chapter.precision)
   }
 
   var writer = Writer.new(chapter.precision), strikes = List<Strike>()
@@ -192,26 +202,27 @@ fn Writer.finish_with(self, strikes: [Strike], precision: Precision, count: Size
   proved require are_valid(strikes, precision.places),
     @performer.may_describe(strikes, @last_logged)
   claim result.precision == precision, result.strike_count == count + strikes.size
-  claim result.adds_to(@phrases, strikes)
+  claim result.adds_to(@phrases, strikes, @last_logged)
 
   var writer = copy self, bytes = List<u8>(), at = 0
   while at < strikes.size {
-    invariant at <= strikes.size and writer.has_written(@phrases, strikes[..at], precision)
+    invariant at <= strikes.size
+      and writer.has_written(@phrases, strikes[..at], @last_logged, precision)
 
     // Each choice is judged by what had been written before it, so later phrases can't upset it.
-    invariant are_cheapest(writer.phrases, @phrases, strikes[..at], precision)
+    invariant are_cheapest(writer.phrases, @phrases, strikes[..at], @last_logged, precision)
 
     next = strikes[at..at + phrase.first_size(strikes[at..])]
     spec before = writer
     writer = writer.after_cheapest(next, search.find_beats(next, writer.dancer()))
-    proof writes_on(before, writer, @phrases, strikes[..at], next, precision)
+    proof writes_on(before, writer, @phrases, strikes[..at], next, @last_logged, precision)
     writer.encoder.drain(edit bytes)
     at += next.size
   }
 
   writer.encoder.finish(edit bytes)
   chapter = Chapter { precision, strike_count: count + strikes.size, bytes }
-  proof has_coded(writer, chapter, @phrases, strikes)
+  proof has_coded(writer, chapter, @phrases, strikes, @last_logged)
   chapter
 }
 
@@ -224,13 +235,13 @@ type Reader { performer: Performer, code: PhraseCode, decoder: Decoder, left: Si
 fn Reader.new(chapter: Chapter) -> Reader {
   claim if succeeds {
     result.performer.timeline.tick == tick_of(chapter.precision.places)
+      and result.left == chapter.strike_count
   }
 
   claim if Span.first().holds(chapter.bytes) {
     succeeds
       and result.state() == state_after([], chapter.precision)
       and result.decoder.bytes == chapter.bytes
-      and result.left == chapter.strike_count
   }
 
   performer = Performer.new(chapter.precision)
@@ -270,7 +281,10 @@ pub fn Chapter.each_phrase(self, visit: fn(Performance)) {
 pub fn Chapter.decode(self) -> List<Strike> {
   claim never panics
   claim terminates
-  claim if succeeds { are_whole_ticks(result, @precision.places) }
+  claim if succeeds {
+    are_whole_ticks(result, @precision.places) and result.size == @strike_count
+  }
+
   claim if @is_readable() { succeeds }
   claim every phrases: List<Phrase> {
     if @spells(phrases) { succeeds and result == strikes_in(phrases, @precision) }
@@ -281,11 +295,10 @@ pub fn Chapter.decode(self) -> List<Strike> {
   while reader.left > 0 {
     invariant reader.performer.timeline.tick == tick_of(@precision.places)
     invariant are_whole_ticks(strikes, @precision.places)
-    invariant reader.decoder.bytes == @bytes
+    invariant reader.decoder.bytes == @bytes, reader.left == @strike_count - strikes.size
     invariant every phrases: List<Phrase> {
       if @spells(phrases) {
         0 <= count <= phrases.size
-          and reader.left == @strike_count - strikes.size
           and reader.state() == state_after(phrases[..count], @precision)
           and strikes == strikes_in(phrases[..count], @precision)
       }

@@ -15,7 +15,7 @@ import crc
 import cursor
 import leb128
 import parallel
-import ./chapter { Chapter, Performance, is_kept_and_rounded, is_rounding }
+import ./chapter { Chapter, Performance, is_kept_and_rounded, is_rounding, keeps_join }
 import ./fidelity
 import ./overlap
 import ./phrase
@@ -90,11 +90,12 @@ pub data Addition { bytes: List<u8>, skipped: Size }
 pub fn add(bytes: [u8], log: Log, chapter_size: Size = usual_chapter_size) -> Addition {
   require is_well_formed(log), chapter_size >= 1
 
-  // It only adds to a notebook that restores, and only skips an overlap that matches it.
+  // It only adds to a notebook that restores, and skips the longest run that it may.
   claim if succeeds {
-    (was, tolerance) = (unpack(bytes).strikes, open(bytes).precision.tolerance)
-    overlap.has_size(was, log.strikes, tolerance, result.skipped)
-      and overlap.are_last(was, log.strikes[..result.skipped], tolerance)
+    (was, tolerance) = (unpack(bytes), open(bytes).precision.tolerance)
+    overlap.may_skip(was, log, tolerance, result.skipped) and every count: Size {
+      if overlap.may_skip(was, log, tolerance, count) { count <= result.skipped }
+    }
   }
 
   claim if succeeds and result.skipped == log.strikes.size { result.bytes == bytes }
@@ -104,11 +105,16 @@ pub fn add(bytes: [u8], log: Log, chapter_size: Size = usual_chapter_size) -> Ad
     (book, grown) = (open(bytes), open(result.bytes))
     (was, now) = (unpack(bytes), unpack(result.bytes))
     (added, tolerance) = (log.strikes[result.skipped..], book.precision.tolerance)
-    grown.extends(book, added)
-      and grown.precision.tolerance == tolerance
+    grown.precision.tolerance == tolerance
       and now.places == max(was.places, log.places)
       and is_kept_and_rounded(now.strikes, was.strikes, added, tolerance)
-      and is_clear_of(was.strikes, added, tolerance)
+      and if is_clear_of(was.strikes, added, tolerance) {
+        grown.extends(book, added)
+      } else {
+        log.strikes[..result.skipped].last() is some(last)
+          and grown.joins(book, added, last.time)
+          and keeps_join(now.strikes, was.strikes, added, last.time)
+      }
   }
 
   // It takes any notebook that restores, and any log whose overlap matches it.
@@ -122,22 +128,28 @@ pub fn add(bytes: [u8], log: Log, chapter_size: Size = usual_chapter_size) -> Ad
   }
 
   book = open(bytes)
-  stored = book.decode().strikes
-  skipped = overlap.size(stored, log.strikes, book.precision.tolerance)
+  stored = book.decode()
+  skipped = overlap.size(stored, log, book.precision.tolerance)
   added = log.strikes[skipped..]
   if added.is_empty() { return Addition { bytes, skipped } }
 
-  places = max(book.precision.places, log.places)
-  grown = book.extended(added, places, chapter_size).to_bytes()
+  longer = if stored.strikes.last() is some(last)
+      and added[0].time <= last.time + book.precision.tolerance {
+    book.joined(added, log.strikes[skipped - 1].time, chapter_size) else fail overlap.Mismatch {}
+  } else {
+    book.extended(added, max(book.precision.places, log.places), chapter_size)
+  }
 
   // As in `pack`, this only guards against the machine or the toolchain.
-  is_sound = is_extension(grown, book, stored, added) catch _ { false }
+  grown = longer.to_bytes()
+  is_sound = is_extension(grown, book, stored.strikes, log.strikes, skipped) catch _ { false }
   if not is_sound { panic("a grown notebook doesn't match its log") }
   Addition { bytes: grown, skipped }
 }
 
 // However often I add, a notebook keeps `pack`'s promises to all of my logs together. `pack` claims
-// the first of these conditions, and `add` the others.
+// the first of these conditions, and `add` the others, as long as a log's last skipped strike has
+// the time that it had before.
 pub proof fn adding_keeps_promises(
   history: [Strike],
   was: [Strike],
@@ -146,7 +158,9 @@ pub proof fn adding_keeps_promises(
   tolerance: Int,
 ) {
   require is_rounding(history, was, tolerance)
-  require is_kept_and_rounded(now, was, added, tolerance), is_clear_of(was, added, tolerance)
+  require is_kept_and_rounded(now, was, added, tolerance)
+  require is_clear_of(was, added, tolerance)
+    or (history.last() is some(last) and keeps_join(now, was, added, last.time))
   claim is_rounding(history + added, now, tolerance)
   claim fidelity.keeps_promises(history + added, now, tolerance)
 
@@ -171,16 +185,48 @@ fn Notebook.extended(self, added: [Strike], places: Places, chapter_size: Size) 
   Notebook { precision, chapters: @chapters + encode_chapters(added, precision, chapter_size) }
 }
 
+// Adds strikes that come too soon to begin a chapter, since rounding could put them on or before
+// the last one. So the last chapter takes them, even if it's full, as far as the first place where
+// it may end. It's none if that chapter isn't just as this program would have written it.
+fn Notebook.joined(self, added: [Strike], last_logged: Time, chapter_size: Size) -> Notebook? {
+  proved require are_valid(added, @precision.places), are_sound(@chapters)
+  proved require @may_go_on(last_logged, added)
+  claim if result is some(longer) {
+    longer.precision == @precision and longer.joins(self, added, last_logged)
+  }
+
+  last = try @chapters.last()
+  if last.precision != @precision or last.strike_count == 0 { return none }
+  proof one_more_is_sound(@chapters[..@chapters.size - 1], last)
+  (_, end) = split(added, @precision.tolerance, max(chapter_size - last.strike_count, 0))[0]
+  longer = try last.extended(added[..end], last_logged)
+  later = encode_chapters(added[end..], @precision, chapter_size)
+  Notebook { ..self, chapters: @chapters[..@chapters.size - 1] + [longer] + later }
+}
+
 // To save time, it restores from the old last chapter on, and only compares those before it.
-fn is_extension(bytes: [u8], book: Notebook, stored: [Strike], added: [Strike]) -> Bool {
+fn is_extension(
+  bytes: [u8],
+  book: Notebook,
+  stored: [Strike],
+  logged: [Strike],
+  skipped: Size,
+) -> Bool {
   grown = open(bytes)
   kept = book.chapters.first_items(max(book.chapters.size - 1, 0))
   if grown.chapters.first_items(kept.size) != kept { return false }
 
   before = stored.last_items(book.chapters.last()?.strike_count else 0)
   back = Notebook { ..grown, chapters: grown.chapters[kept.size..] }.decode().strikes
+
+  // The last skipped strike is compared too, so that the join is checked.
+  common = Int(skipped > 0 and before.size > 0)
   back.first_items(before.size) == before
-    and fidelity.is_faithful(added, back[before.size..], book.precision.tolerance)
+    and fidelity.is_faithful(
+      logged[skipped - common..],
+      back[before.size - common..],
+      book.precision.tolerance,
+    )
 }
 
 fn restore(bytes: [u8]) -> Log? {
@@ -387,6 +433,16 @@ fn Notebook.decode(self) -> Log {
     }
   }
 
+  claim every book: Notebook {
+    every added: List<Strike> {
+      every last_logged: Time {
+        if @joins(book, added, last_logged) {
+          succeeds and restores_join(self, book, added, last_logged)
+        }
+      }
+    }
+  }
+
   parts = decode_each(@chapters)
   prove every logged: List<Strike> {
     if @is_coding_of(logged) { restores_coding(self, logged) }
@@ -400,6 +456,16 @@ fn Notebook.decode(self) -> Log {
     }
   } by {
     extension_is_restored(self, book, added)
+  }
+
+  prove every book: Notebook {
+    every added: List<Strike> {
+      every last_logged: Time {
+        if @joins(book, added, last_logged) { restores_join(self, book, added, last_logged) }
+      }
+    }
+  } by {
+    join_is_restored(self, book, added, last_logged)
   }
 
   var log = Log { places: @precision.places }

@@ -170,6 +170,30 @@ test "an addition goes on in the last chapter if that has room and the same deci
   expect open(grown).chapters.map(part => part.strike_count) == counts
 }
 
+// The sample log, with a strike of the other foot so many ms after its last, and then the late log.
+fn sample_with_jump(delay: Int) -> Log {
+  last = sample_log.strikes[sample_log.strikes.size - 1]
+  other = Strike { ..last, time: last.time + 1000 * delay, foot: Foot.all[1 - Int(last.foot)] }
+  Log { places: 3, strikes: sample_log.strikes + [other] + late_log.strikes }
+}
+
+test "even a full chapter takes a strike in the overlap, but no more than it has to" {
+  (chapter_size, counts): (Size, List<Size>) =
+    each((16, [40, 16]), (10, [40, 11, 5]), (1, [40, 11, 5]))
+  log = sample_with_jump(0)
+  grown = add(sample_bytes, log, chapter_size).bytes
+  expect open(grown).chapters.map(part => part.strike_count) == counts
+  expect_matches(log, unpack(grown), 2_000)
+}
+
+test "a later strike comes back later, even if it was logged at or before the last restored time" {
+  times = [0, 106, each(107, 110, 111)]
+  strikes = times.map(ms => Strike { time: 1000 * ms, foot: :left, strength: 9 })
+  bytes = pack(Log { places: 3, strikes: strikes[..2] }, 5_000)
+  grown = add(bytes, Log { places: 3, strikes }).bytes
+  expect unpack(grown).strikes.map(strike => strike.time / 1000) == [0, 110, 111]
+}
+
 test "a last chapter that restores, but that we wouldn't have written, is left as it is" {
   var book = open(sample_bytes)
   var odd = copy book.chapters[1]
@@ -177,17 +201,26 @@ test "a last chapter that restores, but that we wouldn't have written, is left a
   bytes = Notebook { ..book, chapters: [book.chapters[0], odd] }.to_bytes()
   expect unpack(bytes) == unpack(sample_bytes)
   expect open(add(bytes, late_log).bytes).chapters[1] == odd
+  expect add(bytes, sample_with_jump(0)) fails overlap.Mismatch {}
 }
 
 test "the check on an addition notices a strike that's lost or changed, old or new" {
   (book, stored) = (open(sample_bytes), unpack(sample_bytes).strikes)
   grown = add(sample_bytes, late_log).bytes
-  expect is_extension(grown, book, stored, late_log.strikes)
-  expect not is_extension(sample_bytes, book, stored, late_log.strikes)
-  expect not is_extension(grown, book, stored, scramble(2_000_000, 5))
-  expect not is_extension(grown, book, stored[..stored.size - 1], late_log.strikes)
+  expect is_extension(grown, book, stored, late_log.strikes, 0)
+  expect not is_extension(sample_bytes, book, stored, late_log.strikes, 0)
+  expect not is_extension(grown, book, stored, scramble(2_000_000, 5), 0)
+  expect not is_extension(grown, book, stored[..stored.size - 1], late_log.strikes, 0)
   without_first = Notebook { ..book, chapters: open(grown).chapters[1..] }.to_bytes()
-  expect not is_extension(without_first, book, stored, late_log.strikes)
+  expect not is_extension(without_first, book, stored, late_log.strikes, 0)
+}
+
+test "it also notices a join that merges two times, or splits one" {
+  (book, stored) = (open(sample_bytes), unpack(sample_bytes).strikes)
+  (delay, other) = each((0, 1), (1, 0))
+  grown = add(sample_bytes, sample_with_jump(delay)).bytes
+  expect is_extension(grown, book, stored, sample_with_jump(delay).strikes, stored.size)
+  expect not is_extension(grown, book, stored, sample_with_jump(other).strikes, stored.size)
 }
 
 test "days that are added one by one take just the bytes that they would if packed at once" {

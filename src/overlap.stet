@@ -1,6 +1,6 @@
 // Finds the start of a log that a notebook already has.
 import ./strength
-import ./strikes { Strike, are_in_order }
+import ./strikes { Log, Strike, are_in_order }
 import ./timeline { Tolerance }
 
 pub data Mismatch {}
@@ -28,47 +28,71 @@ pub spec fn are_last(stored: [Strike], logged: [Strike], tolerance: Int) -> Bool
   }
 }
 
-// Whether the log starts too long before the notebook's last strike to be taken for it.
-spec fn starts_earlier(stored: [Strike], logged: [Strike], tolerance: Int) -> Bool {
-  stored.last() is some(last)
-    and logged.first() is some(first)
+// Whether this log may have new strikes in its overlap. It has to start too early for its first
+// strike to be taken for the notebook's last, and to have no more decimals.
+pub spec fn may_go_on_early(stored: Log, log: Log, tolerance: Int) -> Bool {
+  log.places <= stored.places
+    and stored.strikes.last() is some(last)
+    and log.strikes.first() is some(first)
     and first.time < last.time - tolerance
 }
 
-// How many of the log's strikes to skip. Rounding can't move any of the rest back as far as the
-// notebook's last.
-pub fn size(stored: [Strike], logged: [Strike], tolerance: Tolerance) -> Size {
-  proved require are_in_order(logged)
-  claim if succeeds {
-    has_size(stored, logged, tolerance, result) and are_last(stored, logged[..result], tolerance)
-  }
+// Whether the log's first `count` strikes match, and are enough for it to be added.
+pub spec fn may_skip(stored: Log, log: Log, tolerance: Int, count: Int) -> Bool {
+  0 <= count <= log.strikes.size
+    and are_last(stored.strikes, log.strikes[..count], tolerance)
+    and (has_size(stored.strikes, log.strikes, tolerance, count)
+      or (count >= 1 and may_go_on_early(stored, log, tolerance)))
+}
 
-  // An overlap that matches is never refused.
+// How many of the log's strikes to skip.
+pub fn size(stored: Log, log: Log, tolerance: Tolerance) -> Size {
+  proved require are_in_order(log.strikes)
+  claim if succeeds { may_skip(stored, log, tolerance, result) }
+
+  // A log that matches is never refused, and the longest run that matches is skipped.
   claim every count: Size {
-    if has_size(stored, logged, tolerance, count) and are_last(stored, logged[..count], tolerance) {
-      succeeds
+    if may_skip(stored, log, tolerance, count) { succeeds and result >= count }
+  }
+
+  // So a whole log that has grown is taken, whatever came next, and none of its new strikes is
+  // taken for an old one.
+  spec is_whole = are_last(stored.strikes, log.strikes.first_items(stored.strikes.size), tolerance)
+    and stored.strikes.size <= log.strikes.size
+  claim if is_whole and may_go_on_early(stored, log, tolerance) { succeeds }
+  claim if is_whole and succeeds { result == stored.strikes.size }
+
+  logged = log.strikes
+  last = stored.strikes.last() else return 0
+  whole = logged.find_where(strike => strike.time > last.time + tolerance) else logged.size
+  if whole == 0 { return 0 }
+
+  may_be_less = log.places <= stored.places and logged[0].time < last.time - tolerance
+  fewest = if may_be_less { 1 } else { whole }
+  for count in reverse fewest..min(whole, stored.strikes.size) + 1 {
+    // Trying the last strike first saves going through most runs.
+    if is_match(last, logged[count - 1], tolerance)
+        and ends_with(stored.strikes, logged[..count], tolerance) {
+      return count
     }
   }
 
-  // Nor is a whole log that has grown, whatever came next, and no new strike is taken for an old
-  // one.
-  claim if starts_earlier(stored, logged, tolerance)
-      and stored.size <= logged.size
-      and are_last(stored, logged[..stored.size], tolerance) {
-    succeeds and result == stored.size
+  fail Mismatch {}
+}
+
+fn ends_with(stored: [Strike], logged: [Strike], tolerance: Tolerance) -> Bool {
+  require logged.size <= stored.size
+  claim result == are_last(stored, logged, tolerance)
+
+  for at, now in stored[stored.size - logged.size..] {
+    if not is_match(now, logged[at], tolerance) { return false }
   }
 
-  last = stored.last() else return 0
-  count = logged.find_where(strike => strike.time > last.time + tolerance) else logged.size
-  if count > stored.size { fail Mismatch {} }
-  for at, now in stored[stored.size - count..] {
-    was = logged[at]
-    if now.foot != was.foot
-        or (now.time - was.time).abs() > tolerance
-        or now.strength != strength.from_level(strength.to_level(was.strength)) {
-      fail Mismatch {}
-    }
-  }
+  true
+}
 
-  count
+fn is_match(now: Strike, was: Strike, tolerance: Tolerance) -> Bool {
+  now.foot == was.foot
+    and (now.time - was.time).abs() <= tolerance
+    and now.strength == strength.from_level(strength.to_level(was.strength))
 }

@@ -40,7 +40,7 @@ pub fn Timeline.new(precision: Precision) -> Timeline {
 pub spec fn Timeline.tolerance(self) -> Int { @reach * @tick }
 
 pub spec fn Timeline.has(self, precision: Precision) -> Bool {
-  @tick == tick_of(precision.places) and @tolerance() <= precision.tolerance
+  @tick == tick_of(precision.places) and @tolerance() <= precision.tolerance < @tolerance() + @tick
 }
 
 // The size of a step, in microseconds.

@@ -100,8 +100,23 @@ pub spec fn is_kept_and_rounded(
     and is_rounding(logged, restored[kept.size..], tolerance)
 }
 
+// Whether the first strike after the `kept` ones comes back with the last of them if it was logged
+// with it, at `last_kept`, and later if it was logged later.
+pub spec fn keeps_join(
+  restored: [Strike],
+  kept: [Strike],
+  logged: [Strike],
+  last_kept: Int,
+) -> Bool {
+  if kept.is_empty() or logged.is_empty() { return true }
+  if restored.size <= kept.size { return false }
+  (before, after) = (kept[kept.size - 1].time, restored[kept.size].time)
+  (last_kept == logged[0].time and before == after)
+    or (last_kept < logged[0].time and before < after)
+}
+
 // Whether the chapter has the `kept` phrases, and then those for these strikes.
-spec fn Chapter.adds_to(self, kept: [Phrase], logged: [Strike]) -> Bool {
+spec fn Chapter.adds_to(self, kept: [Phrase], logged: [Strike], last_kept: Int) -> Bool {
   logged.size <= Size.max_items() and any phrases: List<Phrase> {
     @spells(phrases)
       and is_kept_and_rounded(
@@ -110,15 +125,36 @@ spec fn Chapter.adds_to(self, kept: [Phrase], logged: [Strike]) -> Bool {
         logged,
         @precision.tolerance,
       )
-      and are_cheapest(phrases, kept, logged, @precision)
+      and keeps_join(
+        strikes_in(phrases, @precision),
+        strikes_in(kept, @precision),
+        logged,
+        last_kept,
+      )
+      and are_cheapest(phrases, kept, logged, last_kept, @precision)
   }
 }
 
-pub spec fn Chapter.is_coding_of(self, logged: [Strike]) -> Bool { @adds_to([], logged) }
+pub spec fn Chapter.is_coding_of(self, logged: [Strike]) -> Bool { @adds_to([], logged, -1) }
 
-pub spec fn Chapter.continues(self, shorter: Chapter, logged: [Strike]) -> Bool {
-  @precision == shorter.precision
-    and any kept: List<Phrase> { shorter.spells(kept) and @adds_to(kept, logged) }
+// Whether its last strike could have been logged at this time, and these strikes no earlier.
+pub spec fn Chapter.may_go_on(self, last_logged: Int, logged: [Strike]) -> Bool {
+  @strikes().last() is some(last)
+    and (last.time - last_logged).abs() <= @precision.tolerance
+    and last_logged % tick_of(@precision.places) == 0
+    and logged.first() is some(first)
+    and last_logged <= first.time
+}
+
+pub spec fn Chapter.continues(
+  self,
+  shorter: Chapter,
+  logged: [Strike],
+  last_logged: Time?,
+) -> Bool {
+  @precision == shorter.precision and any kept: List<Phrase> {
+    shorter.spells(kept) and @adds_to(kept, logged, last_logged else last_time(kept, @precision))
+  }
 }
 
 pub proof fn coding_is_restored(chapter: Chapter, logged: [Strike]) {
@@ -126,9 +162,17 @@ pub proof fn coding_is_restored(chapter: Chapter, logged: [Strike]) {
   claim is_rounding(logged, chapter.strikes(), chapter.precision.tolerance)
 }
 
-pub proof fn continuation_is_restored(longer: Chapter, shorter: Chapter, logged: [Strike]) {
-  require longer.continues(shorter, logged), longer.decodes(), shorter.decodes()
+pub proof fn continuation_is_restored(
+  longer: Chapter,
+  shorter: Chapter,
+  logged: [Strike],
+  last_logged: Time?,
+) {
+  require longer.continues(shorter, logged, last_logged), longer.decodes(), shorter.decodes()
   claim is_kept_and_rounded(longer.strikes(), shorter.strikes(), logged, longer.precision.tolerance)
+  claim if last_logged is some(time) {
+    keeps_join(longer.strikes(), shorter.strikes(), logged, time)
+  }
 }
 
 // The restored time of these phrases' last strike, or -1 if there's none.
@@ -136,11 +180,21 @@ spec fn last_time(phrases: [Phrase], precision: Precision) -> Int {
   max(state_after(phrases, precision).performer.timeline.previous(), -1)
 }
 
+proof fn last_time_is_last_strikes(phrases: [Phrase], precision: Precision) {
+  decreases phrases.size
+  claim if strikes_in(phrases, precision).last() is some(last) {
+    state_after(phrases, precision).performer.timeline.previous() == last.time
+  }
+
+  if not phrases.is_empty() {
+    last_time_is_last_strikes(phrases[..phrases.size - 1], precision)
+  }
+}
+
 // Whether it can go on from its phrases, and still has all of their bytes.
 spec fn Writer.is_ready(self, precision: Precision) -> Bool {
   @state() == state_after(@phrases, precision)
     and @performer.timeline.has(precision)
-    and @last_logged == last_time(@phrases, precision)
     and @encoder.drained().is_empty()
 }
 
@@ -155,14 +209,20 @@ spec fn Writer.follows(self, before: Writer, strikes: [Strike]) -> Bool {
     and before.performer.rounds(strikes, before.last_logged, stage)
 }
 
-spec fn Writer.has_written(self, kept: [Phrase], logged: [Strike], precision: Precision) -> Bool {
+spec fn Writer.has_written(
+  self,
+  kept: [Phrase],
+  logged: [Strike],
+  last_kept: Int,
+  precision: Precision,
+) -> Bool {
   (before, restored) = (strikes_in(kept, precision), strikes_in(@phrases, precision))
   if before.size > restored.size or restored[..before.size] != before { return false }
   stage = Stage { performer: @performer, pulse: none, strikes: restored[before.size..] }
   kept.size <= @phrases.size <= kept.size + logged.size
     and @state() == state_after(@phrases, precision)
-    and @last_logged == time_before(logged, logged.size, last_time(kept, precision))
-    and state_after(kept, precision).performer.rounds(logged, last_time(kept, precision), stage)
+    and @last_logged == time_before(logged, logged.size, last_kept)
+    and state_after(kept, precision).performer.rounds(logged, last_kept, stage)
 }
 
 proof fn writes_on(
@@ -171,23 +231,32 @@ proof fn writes_on(
   kept: [Phrase],
   done: [Strike],
   next: [Strike],
+  last_kept: Int,
   precision: Precision,
 ) {
-  require before.has_written(kept, done, precision), writer.follows(before, next)
-  claim writer.has_written(kept, done + next, precision)
+  require before.has_written(kept, done, last_kept, precision), writer.follows(before, next)
+  claim writer.has_written(kept, done + next, last_kept, precision)
 }
 
-proof fn has_coded(writer: Writer, chapter: Chapter, kept: [Phrase], logged: [Strike]) {
+proof fn has_coded(
+  writer: Writer,
+  chapter: Chapter,
+  kept: [Phrase],
+  logged: [Strike],
+  last_kept: Int,
+) {
   spec precision = chapter.precision
   spec count = strikes_in(kept, precision).size
 
-  require writer.has_written(kept, logged, precision), writer.encoder.span().ends_in(chapter.bytes)
+  require writer.has_written(kept, logged, last_kept, precision),
+    writer.encoder.span().ends_in(chapter.bytes)
   require state_after(kept, precision).performer.timeline.has(precision)
   require chapter.strike_count == count + logged.size, kept.size + logged.size <= Size.max_items()
-  require are_cheapest(writer.phrases, kept, logged, precision)
+  require are_cheapest(writer.phrases, kept, logged, last_kept, precision)
 
-  claim chapter.adds_to(kept, logged)
+  claim chapter.adds_to(kept, logged, last_kept)
 
+  last_time_is_last_strikes(kept, precision)
   restored = strikes_in(writer.phrases, precision)[count..]
   prove every at in 0..logged.size { keeps_strike(logged, restored, precision.tolerance, at) } by {
     strength.rounding_is_finer_for_soft_taps(logged[at].strength)

@@ -198,7 +198,7 @@ spec fn Notebook.extends(self, other: Notebook, added: [Strike]) -> Bool {
 
   count > 0
     and @chapters[..count - 1] == other.chapters[..count - 1]
-    and @chapters[count - 1].continues(other.chapters[count - 1], added)
+    and @chapters[count - 1].continues(other.chapters[count - 1], added, none)
 }
 
 spec fn restores_addition(longer: Notebook, book: Notebook, added: [Strike]) -> Bool {
@@ -215,8 +215,62 @@ proof fn extension_is_restored(longer: Notebook, book: Notebook, added: [Strike]
     coding_is_restored(Notebook { ..longer, chapters: longer.chapters[count..] }, added)
     chapters_join(book.chapters, longer.chapters[count..])
   } else {
-    chapter.continuation_is_restored(longer.chapters[count - 1], book.chapters[count - 1], added)
+    chapter.continuation_is_restored(
+      longer.chapters[count - 1],
+      book.chapters[count - 1],
+      added,
+      none,
+    )
     one_more_is_sound(book.chapters[..count - 1], book.chapters[count - 1])
     one_more_is_sound(book.chapters[..count - 1], longer.chapters[count - 1])
   }
+}
+
+// Whether its last strike could have been logged at this time, and these strikes no earlier.
+spec fn Notebook.may_go_on(self, last_logged: Int, added: [Strike]) -> Bool {
+  strikes_of(@chapters).last() is some(last)
+    and (last.time - last_logged).abs() <= @precision.tolerance
+    and last_logged % tick_of(@precision.places) == 0
+    and added.first() is some(first)
+    and last_logged <= first.time
+}
+
+// Like `extends`, for strikes that start in the other's last chapter, and may go on in new ones.
+spec fn Notebook.joins(self, other: Notebook, added: [Strike], last_logged: Time) -> Bool {
+  count = other.chapters.size
+  if not (0 < count <= @chapters.size and @precision == other.precision) { return false }
+  (longer, shorter) = (@chapters[count - 1], other.chapters[count - 1])
+  end = longer.strike_count - shorter.strike_count
+  are_sound(other.chapters)
+    and not shorter.strikes().is_empty()
+    and 0 < end <= added.size
+    and may_cut(added, end, @precision.tolerance)
+    and @chapters[..count - 1] == other.chapters[..count - 1]
+    and longer.continues(shorter, added[..end], last_logged)
+    and Notebook { ..self, chapters: @chapters[count..] }.is_coding_of(added[end..])
+}
+
+spec fn restores_join(
+  longer: Notebook,
+  book: Notebook,
+  added: [Strike],
+  last_logged: Time,
+) -> Bool {
+  restores_addition(longer, book, added)
+    and keeps_join(strikes_of(longer.chapters), strikes_of(book.chapters), added, last_logged)
+}
+
+proof fn join_is_restored(longer: Notebook, book: Notebook, added: [Strike], last_logged: Time) {
+  require longer.joins(book, added, last_logged), all_decode(longer.chapters)
+  claim restores_join(longer, book, added, last_logged)
+
+  count = book.chapters.size
+  (earlier, later) = (book.chapters[..count - 1], longer.chapters[count..])
+  (grown, last) = (longer.chapters[count - 1], book.chapters[count - 1])
+  end = grown.strike_count - last.strike_count
+  chapter.continuation_is_restored(grown, last, added[..end], last_logged)
+  one_more_is_sound(earlier, last)
+  one_more_is_sound(earlier, grown)
+  coding_is_restored(Notebook { ..longer, chapters: later }, added[end..])
+  chapters_join(earlier + [grown], later)
 }

@@ -11,6 +11,11 @@ pub spec fn Performer.played(self, notes: [Note], beat: Beat?) -> Stage? {
     stage.strikes.size == notes.size and is_possible(stage.pulse, beat, notes.size - 1, notes.size)
   }
 
+  claim if result is some(stage) {
+    stage.performer.timeline.previous()
+      == time_before(stage.strikes, notes.size, @timeline.previous())
+  }
+
   note = notes.last() else return Stage { performer: self, pulse: none, strikes: [] }
   at = notes.size - 1
   before = try @played(notes[..at], beat)
