@@ -595,6 +595,17 @@ test "so can one whose next strike is like the last, and within the tolerance of
   })
 }
 
+test "a notebook that a faulty clock has shut says when it ends" with scenarios {
+  with_tool(() => {
+    expect run_command("pack - book -t 0s", input: "1772388000.000,R,500\n").exit_code == 0
+    expect run_command("add - book", input: "2772388001.000,R,500\n")
+      == added("1 strike, skipped 0")
+    refusal = run_command("add - book", input: "1772474400.000,R,500\n")
+    expect refusal.exit_code == 1 and refusal.stdout == ""
+    expect refusal.stderr.contains("overlap") and refusal.stderr.contains("2772388001.000")
+  })
+}
+
 test "an add that's refused, or has nothing to add, leaves the notebook as it is" with scenarios {
   with_tool(() => {
     expect run_command("pack log book").exit_code == 0
