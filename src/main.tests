@@ -606,6 +606,24 @@ test "a notebook that a faulty clock has shut says when it ends" with scenarios 
   })
 }
 
+test "any such refusal gives the last time just as restore prints it" (
+  seconds: u32,
+  decimals: u32,
+  places: [Places; 2],
+  tolerance: u16,
+) with scenarios {
+  digits = ".{(decimals % 1_000_000).zero_pad(6)}"
+  fractions = places.map(count => { "{digits.first_bytes(count + count.sign())}" })
+
+  with_tool(() => {
+    log = "0,L,1\n{Int(seconds) + 1}{fractions[0]},L,1\n"
+    expect run_command("pack - book -t {tolerance}us", input: log).exit_code == 0
+    end = "{run_command("restore book").stdout.lines()[2].cut(',').0}"
+    refusal = run_command("TZ=No/Where add - book", input: "0{fractions[1]},R,1\n")
+    expect refusal.exit_code == 1 and refusal.stderr.ends_with(" {end}\n")
+  })
+}
+
 test "an add that's refused, or has nothing to add, leaves the notebook as it is" with scenarios {
   with_tool(() => {
     expect run_command("pack log book").exit_code == 0
