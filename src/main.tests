@@ -525,7 +525,9 @@ test "two commands at once act as if one ran after the other" with scenarios {
 
 fn added(summary: Str) -> CommandResult { CommandResult { stdout: "added {summary}\n" } }
 
-const bad_overlap = failure(1, "the log's overlap doesn't match the notebook's last strikes")
+fn bad_overlap(end: Str) -> CommandResult {
+  failure(1, "the log's overlap doesn't match the notebook's last strikes, which end at {end}")
+}
 
 test "a notebook grows with the floor's log, and its days can be looked up" with scenarios {
   floor = "{header}1772388000.00,R,512\n1772388000.25,L,165\n1772388000.50,R,12\n"
@@ -537,7 +539,7 @@ test "a notebook grows with the floor's log, and its days can be looked up" with
     expect run_command("add grown.csv book.tap") == added("4 strikes, skipped 3")
     expect run_command("add grown.csv book.tap") == added("0 strikes, skipped 7")
     expect run_command("add - book.tap", input: "1772474400.005,L,400\n1772474401.000,R,400\n")
-      == bad_overlap
+      == bad_overlap("1772474400.00")
     expect run_command("add - book.tap", input: "1772647200.125,L,250\n")
       == added("1 strike, skipped 0")
     expect run_command("days book.tap").stdout == """
@@ -630,7 +632,7 @@ test "an add that's refused, or has nothing to add, leaves the notebook as it is
     before = read_file_bytes("book")
     expect run_command("add - book", input: "20,L,1\n21,R,4") == cut_short(2)
     expect run_command("add - book", input: header) == no_strikes
-    expect run_command("add other book") == bad_overlap
+    expect run_command("add other book") == bad_overlap("10.253")
     expect run_command("add nothing book") == failure(2, "\"nothing\": no such file or folder")
     expect run_command("add log -").exit_code == 2
     expect run_command("add log book -t 0s").exit_code == 2
@@ -656,7 +658,7 @@ test "the overlap goes by the tolerance that I chose, even if it's under one dec
   with_tool(() => {
     expect run_command("pack - book -t 5ms", input: "7,L,1\n").exit_code == 0
     expect run_command("add - book", input: "7.005,L,1\n") == added("0 strikes, skipped 1")
-    expect run_command("add - book", input: "7.005,R,1\n") == bad_overlap
+    expect run_command("add - book", input: "7.005,R,1\n") == bad_overlap("7")
     expect run_command("add - book", input: "7.005001,R,1\n") == added("1 strike, skipped 0")
     expect run_command("days book").stdout.ends_with("total  2 strikes, 2 phrases\n")
   })

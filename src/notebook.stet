@@ -135,7 +135,8 @@ pub fn add(bytes: [u8], log: Log, chapter_size: Size = usual_chapter_size) -> Ad
 
   longer = if stored.strikes.last() is some(last)
       and added[0].time <= last.time + book.precision.tolerance {
-    book.joined(added, log.strikes[skipped - 1].time, chapter_size) else fail overlap.Mismatch {}
+    book.joined(added, log.strikes[skipped - 1].time, chapter_size)
+      else fail overlap.Mismatch { end: last.time, places: stored.places }
   } else {
     book.extended(added, max(book.precision.places, log.places), chapter_size)
   }

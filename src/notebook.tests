@@ -201,7 +201,7 @@ test "a last chapter that restores, but that we wouldn't have written, is left a
   bytes = Notebook { ..book, chapters: [book.chapters[0], odd] }.to_bytes()
   expect unpack(bytes) == unpack(sample_bytes)
   expect open(add(bytes, late_log).bytes).chapters[1] == odd
-  expect add(bytes, sample_with_jump(0)) fails overlap.Mismatch {}
+  expect add(bytes, sample_with_jump(0)) fails overlap.Mismatch { .. }
 }
 
 test "the check on an addition notices a strike that's lost or changed, old or new" {

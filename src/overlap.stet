@@ -1,13 +1,16 @@
 // Finds the start of a log that a notebook already has.
 import ./strength
-import ./strikes { Log, Strike, are_in_order }
+import ./strikes { Log, Places, Strike, Time, are_in_order }
 import ./timeline { Tolerance }
 
-pub data Mismatch {}
+// Has the notebook's last restored time, and its decimals.
+pub data Mismatch { end: Time, places: Places }
 
 Mismatch is Shown {
   fn text(self) -> LogLine {
-    "the log's overlap doesn't match the notebook's last strikes"
+    var end = List<u8>()
+    strikes.put_unix_time(edit end, @end, @places)
+    "the log's overlap doesn't match the notebook's last strikes, which end at {end.utf8_lossy()}"
   }
 }
 
@@ -77,7 +80,7 @@ pub fn size(stored: Log, log: Log, tolerance: Tolerance) -> Size {
     }
   }
 
-  fail Mismatch {}
+  fail Mismatch { end: last.time, places: stored.places }
 }
 
 fn ends_with(stored: [Strike], logged: [Strike], tolerance: Tolerance) -> Bool {

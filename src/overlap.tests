@@ -20,7 +20,7 @@ test "the overlap runs up to the last time plus the tolerance, and includes it" 
 
 test "a strength matches if it rounds to the stored one" {
   expect skipped(stored, [tap(3000, :left, each(96, 103))], 5) == 1
-  expect skipped(stored, [tap(3000, :left, each(95, 104))], 5) fails Mismatch {}
+  expect skipped(stored, [tap(3000, :left, each(95, 104))], 5) fails Mismatch { end: 3000, .. }
 }
 
 test "an overlap has to be the last strikes, one for one" {
@@ -32,7 +32,7 @@ test "an overlap has to be the last strikes, one for one" {
     [tap(3000), tap(3005)],
     [tap(0)] + stored,
   )
-  expect skipped(stored, logged + [tap(9000)], 5) fails Mismatch {}
+  expect skipped(stored, logged + [tap(9000)], 5) fails Mismatch { end: 3000, .. }
 }
 
 test "if the overlap doesn't match, the longest run that does is skipped" {
@@ -49,11 +49,11 @@ test "if the overlap doesn't match, the longest run that does is skipped" {
 test "that's only for a log that starts more than the tolerance before the notebook's end" {
   had = [tap(2995), tap(3000)]
   expect skipped(had, [tap(2994), tap(3000), tap(3000, :right)], 5) == 2
-  expect skipped(had, [tap(2995), tap(3000), tap(3000, :right)], 5) fails Mismatch {}
+  expect skipped(had, [tap(2995), tap(3000), tap(3000, :right)], 5) fails Mismatch { end: 3000, .. }
 }
 
 test "and which has no more decimals than the notebook" {
   (had, grown) = (Log { places: 4, strikes: stored }, stored + [tap(3000, :right)])
   expect size(had, Log { places: each(3, 4), strikes: grown }, 5) == 3
-  expect size(had, Log { places: 5, strikes: grown }, 5) fails Mismatch {}
+  expect size(had, Log { places: 5, strikes: grown }, 5) fails Mismatch { end: 3000, .. }
 }

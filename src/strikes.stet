@@ -214,8 +214,7 @@ pub fn format(strikes: [Strike], places: Places, studio: Zone? = none) -> List<u
       put_decimals(edit out, strike.time, places)
       wall_clock.put_offset(edit out, reading.offset)
     } else {
-      out.extend_number(strike.time / second, 10)
-      put_decimals(edit out, strike.time, places)
+      put_unix_time(edit out, strike.time, places)
     }
 
     out.extend([',', strike.foot.letter, ','])
@@ -224,6 +223,13 @@ pub fn format(strikes: [Strike], places: Places, studio: Zone? = none) -> List<u
   }
 
   out
+}
+
+pub fn put_unix_time(edit out: List<u8>, time: Time, places: Places) {
+  claim out == old out + time_text(time, places, none)
+
+  out.extend_number(time / second, 10)
+  put_decimals(edit out, time, places)
 }
 
 fn put_decimals(edit out: List<u8>, time: Time, places: Places) {
