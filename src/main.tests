@@ -236,6 +236,36 @@ test "a phrase that's stored at half tempo has four places in a beat, so no swin
   })
 }
 
+// Sixteen even steps on 2026-03-02, to the nearest ms.
+fn even_steps(per_minute: Int) -> Text {
+  lines = List.filled_by(16, at => {
+    ms = (60_000 * at + per_minute / 2) / per_minute
+    "{1772474400 + ms / 1000}.{(ms % 1000).zero_pad(3)},{if at % 2 == 0 { "R" } else { "L" }},500\n"
+  })
+
+  lines.join("")
+}
+
+fn even_grid(per_minute: Int) -> Text {
+  row = """
+    L |.           |x           |.           |x           |
+    R |x           |.           |x           |.           |
+
+    """
+  "{grid.legend}\n2026-03-02 18:00:00  16 strikes, {per_minute} bpm\n{[row; 4].join("\n")}"
+}
+
+test "a slow beat is found, with one strike to a beat" with scenarios {
+  per_minute = each(40..=60)
+  with_tool(() => {
+    expect run_command("pack log n.tap -t 0s").exit_code == 0
+    expect run_command("add - n.tap", input: even_steps(per_minute))
+      == added("16 strikes, skipped 0")
+    expect run_command("grid n.tap --from 2026-03-02")
+      == CommandResult { stdout: even_grid(per_minute) }
+  })
+}
+
 // Returns the day on which each of the printed phrases starts.
 fn days_printed(command: Str) -> List<Text> {
   result = run_command(command)
