@@ -1,5 +1,5 @@
 import random
-import ./beat { Division, division_count }
+import ./beat { Division, division_count, tempo_count }
 import ./practice { time_step, time_step_spots }
 import ./strikes { time_limit }
 
@@ -25,6 +25,16 @@ test "a phrase that opens off the beat is found" {
   // On its own, a swung eighth could as well be the last of a triplet.
   expect spots[0].slot == spots[0].division.slots - 1 and spots[0].slot > 0
   expect spots[1..] == time_step_spots(8)[2..]
+}
+
+test "every tempo that a notebook can hold is tried for even steps, whatever came before" (
+  last_tempo: Tempo,
+) {
+  for tempo in 0..tempo_count {
+    period = period_of(tempo)
+    steps = List.filled_by(16, at => Strike { time: at * period, foot: :left, strength: 1 })
+    expect first_guesses(steps, last_tempo).has(Guess { period, lead_in: 0 })
+  }
 }
 
 test "strikes that are all at once get a beat, however useless" {
