@@ -145,7 +145,9 @@ fn likely_periods(strikes: [Strike], last_period: Int) -> List<Int> {
 }
 
 const bin_width = 16_384
-const bin_count = 80
+
+// Enough for the slowest beat, of 1.5 s, and for the bins past it that its height is taken from.
+const bin_count = 96
 
 // Chooses the tempo, drift and cycle that suit these spots.
 fn polish(strikes: [Strike], guess: Guess, spots: [Spot], habits: Habits) -> Beat {
