@@ -1,5 +1,5 @@
-import ./beat { Beat }
-import ./practice { scramble, time_step }
+import ./beat { Beat, Figure }
+import ./practice { scramble, swung_eighths, time_step }
 import ./strikes { Foot, format }
 
 // Gaps of every scale, in ticks, with plenty of ties and near ties.
@@ -77,6 +77,19 @@ fn phrases_of(bytes: [u8]) -> List<(List<Strike>, Beat?, Int?)> {
   })
 
   pages.join([])
+}
+
+fn expect_lag_is_learned(seed: Int, late_foot: Foot, lag: Int) {
+  even = pack(Log { places: 3, strikes: swung_eighths(seed, late_foot, 0) }, 5_000)
+  uneven = pack(Log { places: 3, strikes: swung_eighths(seed, late_foot, lag) }, 5_000)
+  figures = phrases_of(uneven)[100..].flat_map(((_, beat, _)) => beat?.figures() else [])
+  swung_count = figures.count(figure => figure == Figure { division: :swung, struck: 0b11 })
+  expect 100 * swung_count >= 90 * 1_600
+  expect 100 * uneven.size <= 115 * even.size
+}
+
+test "swung eighths are still swung, and hardly larger, with the left foot 20 or 40 ms late" {
+  expect_lag_is_learned(1, :left, each(20, 40))
 }
 
 // A log that starts with some of the strikes before it, and goes on just after the overlap.

@@ -49,3 +49,16 @@ pub fn scramble(start: Int, count: Size) -> List<Strike> {
     Strike { time: 1000 * ms, foot: Foot.all[rng.below(2)], strength: u16(100 + rng.below(400)) }
   })
 }
+
+// 200 phrases of 16 beats in swung eighths, at 120 bpm with the off-beat at 300 ms. Each strike has
+// a random foot and 4 ms of jitter, and one foot is always `lag` ms late.
+pub fn swung_eighths(seed: Int, late_foot: Foot, lag: Int) -> List<Strike> {
+  var rng = random.new(seed)
+  List.filled_by(200 * 32, at => {
+    foot = Foot.all[rng.below(2)]
+    due = 1_772_388_000_000 + 20_000 * (at / 32) + 500 * (at % 32 / 2) + 300 * (at % 2)
+    jitter = (4.0 * rng.normal()).round().to_int() else panic("it's small")
+    ms = due + jitter + if foot == late_foot { lag } else { 0 }
+    Strike { time: 1000 * ms, foot, strength: 500 }
+  })
+}
