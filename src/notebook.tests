@@ -92,6 +92,16 @@ test "swung eighths are still swung, and hardly larger, with the left foot 20 or
   expect_lag_is_learned(1, :left, each(20, 40))
 }
 
+type Lag = Int where 0 <= it <= 40
+
+test "so they are with either foot up to 40 ms late, however the feet fall" (
+  seed: Int,
+  late_foot: Foot,
+  lag: Lag,
+) {
+  expect_lag_is_learned(seed, late_foot, lag)
+}
+
 // A log that starts with some of the strikes before it, and goes on just after the overlap.
 type Visit { repeated: u8, taps: List<(Gap, Foot, u16)>, has_beat: Bool, places: Places }
 

@@ -1,7 +1,7 @@
 import random
 import ./beat { Division, division_count, tempo_count }
 import ./practice { time_step, time_step_spots }
-import ./strikes { time_limit }
+import ./strikes { Foot, time_limit }
 
 fn best_beat(strikes: [Strike]) -> Beat {
   find_beats(strikes, Dancer { habits: Habits.new(), spread: 16_000, last_tempo: 92 })[0]
@@ -25,6 +25,21 @@ test "a phrase that opens off the beat is found" {
   // On its own, a swung eighth could as well be the last of a triplet.
   expect spots[0].slot == spots[0].division.slots - 1 and spots[0].slot > 0
   expect spots[1..] == time_step_spots(8)[2..]
+}
+
+test "once a lag is known, it makes no difference to the beats that are found" (
+  seed: u16,
+  lateness: i16,
+  count: u8,
+) {
+  var habits = Habits.new()
+  on_beat = Spot { beat: 0, division: :whole, slot: 0 }
+  for _ in 0..Int(count) { habits.learn(on_beat, :left, lateness, 500_000) }
+
+  even = time_step(1000 + Int(seed), 4, 600.0, 0.0, 6.0)
+  uneven = even.map(strike => Strike { ..strike, time: strike.time + habits.lean(strike.foot) })
+  dancer = Dancer { habits: Habits.new(), spread: 16_000, last_tempo: 92 }
+  expect find_beats(uneven, Dancer { ..dancer, habits }) == find_beats(even, dancer)
 }
 
 test "every tempo that a notebook can hold is tried for even steps, whatever came before" (
