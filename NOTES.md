@@ -50,6 +50,10 @@
   the same, free timing is used.
 - A beat opens at 40 to 300 a minute, and is whole or in straight or swung eighths, triplets,
   sixteenths or sextuplets.
+- Sixteen even steps at 40 to 60 a minute are drawn with one strike to a beat.
+- A foot that's up to 40 ms late doesn't change the rhythm. After a hundred phrases of swung eighths
+  with random feet, at least 90% of the beats are drawn swung, and 200 such phrases take at most 15%
+  more room than with even feet. That's at 120 bpm and 5ms, with 4 ms of jitter.
 - A grid shows the description that was stored. So its beat can be half, double or otherwise not
   the one that the dancer counted, and its rows needn't start on the bar. The swing goes by
   the beats as they're drawn, so a swung phrase that's drawn at half tempo, or in straight eighths

@@ -39,7 +39,8 @@ pub fn Habits.position(self, division: Division, slot: Int) -> Int {
 // How late this foot tends to be, in microseconds.
 pub fn Habits.lean(self, foot: Foot) -> Int { side(foot) * @left_lean.shift() }
 
-fn side(foot: Foot) -> Int {
+// Which way a foot goes when the left one leans late.
+pub fn side(foot: Foot) -> Int {
   if foot == :left { 1 } else { -1 }
 }
 

@@ -230,6 +230,14 @@ test "a steady swing prints as it was danced, whatever came before" (swings: [Sw
   })
 }
 
+test "a wide swing on one foot isn't taken for a lag, and doesn't straighten the next"
+    with scenarios {
+  with_tool(() => {
+    expect feels_printed([65, 58, 58])
+      == ["120 bpm, swing 65%", "120 bpm, swing 58%", "120 bpm, swing 58%"]
+  })
+}
+
 test "a phrase that's stored at half tempo has four places in a beat, so no swing" with scenarios {
   with_tool(() => {
     expect feels_printed([59, 64, 68]) == ["120 bpm, swing 59%", "120 bpm, swing 64%", "60 bpm"]

@@ -3,7 +3,7 @@
 import ./beat {
   Beat, Cycle, Drift, Spot, Tempo, figures_of, max_cycle, nearest_tempo, period_of, whole_beat,
 }
-import ./habits { Habits }
+import ./habits { Habits, side }
 import ./pulse { Pulse }
 import ./strength
 import ./strikes { Strike }
@@ -21,26 +21,86 @@ const result_count = 2
 // A guess that's this many bits behind the best is dropped.
 const margin = F32(10)
 
+// If one foot takes all the off-beats, some of a swing is learned as a lean. So the search ignores
+// one of up to this many microseconds, or the next swing could be taken for straight eighths.
+const doubtful_lean = 7_500
+
+// A lean that hasn't been learned is only tried if this many pairs of strikes can show it, and it's
+// over this many microseconds.
+const fewest_lags = 6
+const harmless_lean = 2_500
+
 // What's known of the dancer. `spread` is how far strikes usually are from the beat, in
 // microseconds.
 pub data Dancer { habits: Habits, spread: Int, last_tempo: Tempo }
 
 type Trial { guess: Guess, price: F32, spots: List<Spot> }
 
-pub fn find_beats(strikes: [Strike], dancer: Dancer) -> List<Beat> {
-  if strikes.size < fewest_strikes { return [] }
+pub fn find_beats(logged: [Strike], dancer: Dancer) -> List<Beat> {
+  if logged.size < fewest_strikes { return [] }
   transcriber = Transcriber.new(dancer.habits, dancer.spread)
-  accents = accents_of(strikes)
+  accents = accents_of(logged)
 
-  var guesses = List<(Guess, Drift)>()
-  opening = strikes.first_items(opening_size)
-  for guess in first_guesses(opening, dancer.last_tempo) { guesses.push((guess, :loose)) }
-  finalists = best_trials(transcriber, opening, accents, guesses, dancer.last_tempo, finalist_count)
+  learned = dancer.habits.lean(:left)
+  lean = if learned.abs() > doubtful_lean { learned } else { 0 }
+  var strikes = without_lean(logged, lean)
+  var finalists = find_finalists(transcriber, strikes, accents, dancer.last_tempo)
 
-  guesses = finalists.map(trial => (trial.guess, Drift.loose))
+  // A lean is learned slowly, and hardly at all from beats that take it for a rhythm. So if this
+  // phrase shows more of one than is known, that's tried too.
+  unlearned = lean_in(strikes, finalists[0].guess.period)
+  if unlearned.abs() > harmless_lean {
+    evened = without_lean(logged, lean + unlearned)
+    rivals = find_finalists(transcriber, evened, accents, dancer.last_tempo)
+    if rivals[0].price < finalists[0].price { (strikes, finalists) = (evened, rivals) }
+  }
+
+  var guesses = finalists.map(trial => (trial.guess, Drift.loose))
   guesses.push((finalists[0].guess, :drifting))
   best_trials(transcriber, strikes, accents, guesses, dancer.last_tempo, result_count)
     .map(trial => polish(strikes, trial.guess, trial.spots, dancer.habits))
+}
+
+// Moves the left foot earlier by `lean`, and the right foot as much later. No strike is moved past
+// another, since their spots have to be in order.
+fn without_lean(strikes: [Strike], lean: Int) -> List<Strike> {
+  var time = 0
+  strikes.map(strike => {
+    time = max(time, strike.time - side(strike.foot) * lean)
+    Strike { ..strike, time }
+  })
+}
+
+// How far the left foot leans, going by strikes of different feet that are one beat apart. They
+// have the same place in their beats, so a swing can't be mistaken for a lean.
+fn lean_in(strikes: [Strike], period: Int) -> Int {
+  var lags = List<Int>(), next = 0
+  for from in strikes {
+    due = from.time + period
+    while next < strikes.size and strikes[next].time < due - period / 8 { next += 1 }
+    to = strikes.get(next) else break
+    if to.foot != from.foot and to.time <= due + period / 8 {
+      lags.push(side(to.foot) * (to.time - due))
+    }
+  }
+
+  if lags.size < fewest_lags { return 0 }
+
+  // Only as much is believed as three quarters of them show. Each foot has half of it.
+  lags.sort()
+  quarter = lags.size / 4
+  0.clamp(lags[quarter], lags[lags.size - 1 - quarter]) / 2
+}
+
+fn find_finalists(
+  transcriber: Transcriber,
+  strikes: [Strike],
+  accents: [F32],
+  last_tempo: Tempo,
+) -> List<Trial> {
+  opening = strikes.first_items(opening_size)
+  guesses = first_guesses(opening, last_tempo).map(guess => (guess, Drift.loose))
+  best_trials(transcriber, opening, accents, guesses, last_tempo, finalist_count)
 }
 
 // Returns at most `count` different transcriptions, cheapest first.

@@ -27,14 +27,18 @@ test "a phrase that opens off the beat is found" {
   expect spots[1..] == time_step_spots(8)[2..]
 }
 
-test "once a lag is known, it makes no difference to the beats that are found" (
+type ClearLean = Int where 8_000 <= it <= 50_000
+
+test "once a clear lag is known, it makes no difference to the beats that are found" (
   seed: u16,
-  lateness: i16,
-  count: u8,
+  late_foot: Foot,
+  lean: ClearLean,
 ) {
   var habits = Habits.new()
   on_beat = Spot { beat: 0, division: :whole, slot: 0 }
-  for _ in 0..Int(count) { habits.learn(on_beat, :left, lateness, 500_000) }
+  for _ in 0..3000 {
+    habits.learn(on_beat, late_foot, lean - habits.lean(late_foot), 500_000)
+  }
 
   even = time_step(1000 + Int(seed), 4, 600.0, 0.0, 6.0)
   uneven = even.map(strike => Strike { ..strike, time: strike.time + habits.lean(strike.foot) })
@@ -62,11 +66,12 @@ type Gap = Int where 0 <= it <= 1_500_000
 type PhraseSize = Int where 1 <= it <= 192
 type Spread = Int where 10_000 <= it <= 1 << 43
 
-fn expect_usable_beats(gaps: [Int], start: Int, dancer: Dancer) {
+fn expect_usable_beats(gaps: [Int], start: Int, feet: u64, dancer: Dancer) {
   var time = start, strikes = List<Strike>()
   for at, gap in gaps {
     time += gap
-    strikes.push(Strike { time, foot: :left, strength: u16.wrap(at * gap) })
+    foot = Foot.all[Int((feet >> (at % 64)) & 1)]
+    strikes.push(Strike { time, foot, strength: u16.wrap(at * gap) })
   }
 
   beats = find_beats(strikes, dancer)
@@ -78,6 +83,7 @@ test "any phrase gets beats that have a spot for each strike" (
   sizes: [Gap; 3],
   count: PhraseSize,
   seed: Int,
+  feet: u64,
   spread: Spread,
   last_tempo: Tempo,
 ) {
@@ -89,11 +95,16 @@ test "any phrase gets beats that have a spot for each strike" (
   }
 
   gaps = List.filled_by(count, _ => sizes[rng.below(3)])
-  expect_usable_beats(gaps, 0, Dancer { habits, spread, last_tempo })
+  expect_usable_beats(gaps, 0, feet, Dancer { habits, spread, last_tempo })
 }
 
 test "so do the longest and the densest phrases, at either end of time" {
   gaps = List.filled(192, each(0, 1, 1_500_000))
   dancer = Dancer { habits: Habits.new(), spread: each(10_000, 1 << 43), last_tempo: each(0, 203) }
-  expect_usable_beats(gaps, each(0, time_limit - 300_000_000), dancer)
+  expect_usable_beats(
+    gaps,
+    each(0, time_limit - 300_000_000),
+    each(0, 0x5555_5555_5555_5555),
+    dancer,
+  )
 }
