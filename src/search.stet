@@ -41,25 +41,57 @@ pub fn find_beats(logged: [Strike], dancer: Dancer) -> List<Beat> {
   transcriber = Transcriber.new(dancer.habits, dancer.spread)
   accents = accents_of(logged)
 
-  learned = dancer.habits.lean(:left)
-  lean = if learned.abs() > doubtful_lean { learned } else { 0 }
-  var strikes = without_lean(logged, lean)
-  var finalists = find_finalists(transcriber, strikes, accents, dancer.last_tempo)
-
-  // A lean is learned slowly, and hardly at all from beats that take it for a rhythm. So if this
-  // phrase shows more of one than is known, that's tried too.
-  unlearned = lean_in(strikes, finalists[0].guess.period)
-  if unlearned.abs() > harmless_lean {
-    evened = without_lean(logged, lean + unlearned)
-    rivals = find_finalists(transcriber, evened, accents, dancer.last_tempo)
-    if rivals[0].price < finalists[0].price { (strikes, finalists) = (evened, rivals) }
-  }
-
+  Opening { strikes, finalists, .. } = best_opening(transcriber, logged, accents, dancer)
   var guesses = finalists.map(trial => (trial.guess, Drift.loose))
   guesses.push((finalists[0].guess, :drifting))
   best_trials(transcriber, strikes, accents, guesses, dancer.last_tempo, result_count)
     .map(trial => polish(strikes, trial.guess, trial.spots, dancer.habits))
 }
+
+// A phrase with some lean taken out, and the best guesses at how it opens.
+type Opening { lean: Int, strikes: List<Strike>, finalists: List<Trial> }
+
+// Tries the phrase with the lean that has been learned, with none, and with the one that it shows.
+fn best_opening(
+  transcriber: Transcriber,
+  logged: [Strike],
+  accents: [F32],
+  dancer: Dancer,
+) -> Opening {
+  learned = dancer.habits.lean(:left)
+  var best = Opening.new(transcriber, logged, accents, dancer.last_tempo, 0)
+  if learned.abs() > doubtful_lean {
+    rival = Opening.new(transcriber, logged, accents, dancer.last_tempo, learned)
+
+    // This is the one that the strikes will be predicted with, so it's given a start.
+    if rival.price() < best.price() + margin { best = rival }
+  }
+
+  // A lean is learned slowly, and hardly at all from beats that take it for a rhythm.
+  unlearned = lean_in(best.strikes, best.finalists[0].guess.period)
+  if unlearned.abs() > harmless_lean {
+    rival = Opening.new(transcriber, logged, accents, dancer.last_tempo, best.lean + unlearned)
+    if rival.price() < best.price() { best = rival }
+  }
+
+  best
+}
+
+fn Opening.new(
+  transcriber: Transcriber,
+  logged: [Strike],
+  accents: [F32],
+  last_tempo: Tempo,
+  lean: Int,
+) -> Opening {
+  strikes = without_lean(logged, lean)
+  first = strikes.first_items(opening_size)
+  guesses = first_guesses(first, last_tempo).map(guess => (guess, Drift.loose))
+  finalists = best_trials(transcriber, first, accents, guesses, last_tempo, finalist_count)
+  Opening { lean, strikes, finalists }
+}
+
+fn Opening.price(self) -> F32 { @finalists[0].price }
 
 // Moves the left foot earlier by `lean`, and the right foot as much later. No strike is moved past
 // another, since their spots have to be in order.
@@ -90,17 +122,6 @@ fn lean_in(strikes: [Strike], period: Int) -> Int {
   lags.sort()
   quarter = lags.size / 4
   0.clamp(lags[quarter], lags[lags.size - 1 - quarter]) / 2
-}
-
-fn find_finalists(
-  transcriber: Transcriber,
-  strikes: [Strike],
-  accents: [F32],
-  last_tempo: Tempo,
-) -> List<Trial> {
-  opening = strikes.first_items(opening_size)
-  guesses = first_guesses(opening, last_tempo).map(guess => (guess, Drift.loose))
-  best_trials(transcriber, opening, accents, guesses, last_tempo, finalist_count)
 }
 
 // Returns at most `count` different transcriptions, cheapest first.

@@ -27,6 +27,16 @@ test "a phrase that opens off the beat is found" {
   expect spots[1..] == time_step_spots(8)[2..]
 }
 
+fn habits_with_lean(late_foot: Foot, lean: Int) -> Habits {
+  var habits = Habits.new()
+  on_beat = Spot { beat: 0, division: :whole, slot: 0 }
+  for _ in 0..3000 {
+    habits.learn(on_beat, late_foot, lean - habits.lean(late_foot), 500_000)
+  }
+
+  habits
+}
+
 type ClearLean = Int where 8_000 <= it <= 50_000
 
 test "once a clear lag is known, it makes no difference to the beats that are found" (
@@ -34,16 +44,20 @@ test "once a clear lag is known, it makes no difference to the beats that are fo
   late_foot: Foot,
   lean: ClearLean,
 ) {
-  var habits = Habits.new()
-  on_beat = Spot { beat: 0, division: :whole, slot: 0 }
-  for _ in 0..3000 {
-    habits.learn(on_beat, late_foot, lean - habits.lean(late_foot), 500_000)
-  }
-
+  habits = habits_with_lean(late_foot, lean)
   even = time_step(1000 + Int(seed), 4, 600.0, 0.0, 6.0)
   uneven = even.map(strike => Strike { ..strike, time: strike.time + habits.lean(strike.foot) })
   dancer = Dancer { habits: Habits.new(), spread: 16_000, last_tempo: 92 }
   expect find_beats(uneven, Dancer { ..dancer, habits }) == find_beats(even, dancer)
+}
+
+test "slow, even steps are found even if a foot used to lag" {
+  habits = habits_with_lean(each(Foot.all), each(10_000, 20_000))
+  period = 60_000_000 / each(40..=60)
+  steps =
+    List.filled_by(16, at => Strike { time: at * period, foot: Foot.all[at % 2], strength: 1 })
+  beat = find_beats(steps, Dancer { habits, spread: 10_000, last_tempo: 92 })[0]
+  expect beat.spots == List.filled_by(16, at => Spot { beat: u16(at), division: :whole, slot: 0 })
 }
 
 test "every tempo that a notebook can hold is tried for even steps, whatever came before" (
