@@ -1,10 +1,7 @@
 # Notes
 
 ## Open questions
-- When the clocks go back, the wall clock shows an hour twice, so plain `--local` times could print
-  two strikes alike, against rules 3 and 14. So the second time around, and only then, a time ends
-  with its offset from UTC, as in `2026-11-01 01:30:00.000-05:00`. A spreadsheet may take those
-  cells for text. Is that the mark that you want?
+None.
 
 ## Rules that must always hold
 1. Every strike comes back, on the same foot and in the same order.
@@ -50,7 +47,8 @@
   the same, free timing is used.
 - A beat opens at 40 to 300 a minute, and is whole or in straight or swung eighths, triplets,
   sixteenths or sextuplets.
-- Sixteen even steps at 40 to 60 a minute are drawn with one strike to a beat.
+- Sixteen even steps at 40 to 60 a minute are drawn with one strike to a beat, unless free timing is
+  cheaper.
 - A foot that's up to 40 ms late doesn't change the rhythm. After a hundred phrases of swung eighths
   with random feet, at least 90% of the beats are drawn swung, and 200 such phrases take at most 15%
   more room than with even feet. That's at 120 bpm and 5ms, with 4 ms of jitter.
