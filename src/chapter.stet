@@ -20,7 +20,7 @@ type Writer {
   code: PhraseCode,
   encoder: Encoder,
   has_beat: Bool = false,
-  last_logged: Int = -1,  // the true time of the last strike
+  last_logged: Int = -1,  // when the last strike was logged
   phrases: ProofOnly<List<Phrase>> = proof_only([]),
 }
 
@@ -144,32 +144,25 @@ pub fn encode(strikes: [Strike], precision: Precision) -> Chapter {
 }
 
 // Returns this chapter with more phrases after its own, which make use of all that it has learned.
-// It's none if the chapter isn't just as this program would have written it. With the time at which
-// its last strike was logged, the new ones may come as soon as that.
-pub fn Chapter.extended(self, strikes: [Strike], last_logged: Time? = none) -> Chapter? {
+// It's none if the chapter isn't just as this program would have written it.
+pub fn Chapter.extended(self, strikes: [Strike], last_logged: Time?) -> Chapter? {
   require @strike_count + strikes.size <= Size.max_items()
   proved require are_valid(strikes, @precision.places)
-  proved require if last_logged is some(time) { @may_go_on(time, strikes) }
+  proved require @decodes(), may_go_on(@strikes(), last_logged, strikes, @precision)
   claim if result is some(longer) { longer.continues(self, strikes, last_logged) }
 
-  var writer = try (Writer.at_end_of(self) catch _ { none })
-  if last_logged is some(time) {
-    proof last_time_is_last_strikes(writer.phrases, @precision)
-    writer.last_logged = time
-  } else if not (writer.last_logged < (try strikes.first()).time) {
-    return none
-  }
-
+  writer = try (Writer.at_end_of(self, last_logged) catch _ { none })
+  proof last_time_is_last_strikes(writer.phrases, @precision)
   writer.finish_with(strikes, @precision, @strike_count)
 }
 
 // Writes a chapter's phrases again, as they were described, so that nothing is rounded twice.
-fn Writer.at_end_of(chapter: Chapter) -> Writer? {
+fn Writer.at_end_of(chapter: Chapter, last_logged: Time?) -> Writer? {
   claim if succeeds and result is some(writer) {
     writer.phrases.size <= chapter.strike_count
       and chapter.spells(writer.phrases)
       and writer.is_ready(chapter.precision)
-      and writer.last_logged == last_time(writer.phrases, chapter.precision)
+      and writer.last_logged == (last_logged else -1)
   }
 
   var writer = Writer.new(chapter.precision), strikes = List<Strike>()
@@ -190,8 +183,7 @@ fn Writer.at_end_of(chapter: Chapter) -> Writer? {
   writer.encoder.finish(edit bytes)
   if bytes != chapter.bytes or strikes.size != chapter.strike_count { return none }
 
-  // The true time is gone, but the restored one will do for strikes that are later than both.
-  writer.last_logged = max(writer.performer.timeline.previous(), -1)
+  writer.last_logged = last_logged else -1
   writer
 }
 

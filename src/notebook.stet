@@ -15,9 +15,9 @@ import crc
 import cursor
 import leb128
 import parallel
-import ./chapter { Chapter, Performance, is_kept_and_rounded, is_rounding, keeps_join }
+import ./chapter { Chapter, Performance, is_kept_and_rounded, is_rounding, keeps_join, may_go_on }
 import ./fidelity
-import ./overlap
+import ./overlap { Join, is_clear_of }
 import ./phrase
 import ./range_coder { Damaged }
 import ./strength
@@ -104,17 +104,14 @@ pub fn add(bytes: [u8], log: Log, chapter_size: Size = usual_chapter_size) -> Ad
   claim if succeeds and result.skipped < log.strikes.size {
     (book, grown) = (open(bytes), open(result.bytes))
     (was, now) = (unpack(bytes), unpack(result.bytes))
-    (added, tolerance) = (log.strikes[result.skipped..], book.precision.tolerance)
+    (skipped, added) = (log.strikes[..result.skipped], log.strikes[result.skipped..])
+    tolerance = book.precision.tolerance
+    last_logged = overlap.last_logged_of(was.strikes, skipped, added, tolerance)
     grown.precision.tolerance == tolerance
       and now.places == max(was.places, log.places)
       and is_kept_and_rounded(now.strikes, was.strikes, added, tolerance)
-      and if is_clear_of(was.strikes, added, tolerance) {
-        grown.extends(book, added)
-      } else {
-        log.strikes[..result.skipped].last() is some(last)
-          and grown.joins(book, added, last.time)
-          and keeps_join(now.strikes, was.strikes, added, last.time)
-      }
+      and keeps_join(now.strikes, was.strikes, added, last_logged else -1)
+      and grown.extends(book, added, last_logged)
   }
 
   // It takes any notebook that restores, and any log whose overlap matches it.
@@ -129,16 +126,14 @@ pub fn add(bytes: [u8], log: Log, chapter_size: Size = usual_chapter_size) -> Ad
 
   book = open(bytes)
   stored = book.decode()
-  skipped = overlap.size(stored, log, book.precision.tolerance)
-  added = log.strikes[skipped..]
+  join = overlap.find_join(stored, log, book.precision.tolerance)
+  (skipped, added) = (join.skipped, log.strikes[join.skipped..])
   if added.is_empty() { return Addition { bytes, skipped } }
 
-  longer = if stored.strikes.last() is some(last)
-      and added[0].time <= last.time + book.precision.tolerance {
-    book.joined(added, log.strikes[skipped - 1].time, chapter_size)
-      else fail overlap.Mismatch { end: last.time, places: stored.places }
-  } else {
-    book.extended(added, max(book.precision.places, log.places), chapter_size)
+  precision = Precision { ..book.precision, places: max(book.precision.places, log.places) }
+  longer = book.extended(added, join, precision, chapter_size) else fail overlap.Mismatch {
+    end: stored.strikes[stored.strikes.size - 1].time,
+    places: stored.places,
   }
 
   // As in `pack`, this only guards against the machine or the toolchain.
@@ -168,41 +163,56 @@ pub proof fn adding_keeps_promises(
   rounding_keeps_promises(history + added, now, tolerance)
 }
 
-fn Notebook.extended(self, added: [Strike], places: Places, chapter_size: Size) -> Notebook {
-  proved require not added.is_empty(), places >= @precision.places, are_valid(added, places)
-  proved require @may_take(added)
-  claim result.precision == Precision { ..@precision, places }, result.extends(self, added)
-
-  precision = Precision { ..@precision, places }
-
-  // Learning the dancer afresh each day would take about a twentieth more room.
-  if @chapters.last() is some(last)
-      and last.precision == precision
-      and last.strike_count + added.size <= chapter_size
-      and last.extended(added) is some(longer) {
-    return Notebook { precision, chapters: @chapters[..@chapters.size - 1] + [longer] }
+// It's none if the join is mid-session, and the last chapter can't take the first of the strikes.
+fn Notebook.extended(
+  self,
+  added: [Strike],
+  join: Join,
+  precision: Precision,
+  chapter_size: Size,
+) -> Notebook? {
+  proved require not added.is_empty(), are_valid(added, precision.places), are_sound(@chapters)
+  proved require precision.tolerance == @precision.tolerance, precision.places >= @precision.places
+  proved require may_go_on(strikes_of(@chapters), join.last_logged, added, precision)
+  proved require join.is_mid_session
+    == (not is_clear_of(strikes_of(@chapters), added, precision.tolerance))
+  claim join.is_mid_session or result is not none
+  claim if result is some(longer) {
+    longer.precision == precision and longer.extends(self, added, join.last_logged)
   }
 
+  if @chapters.last() is some(last) and last.precision == precision {
+    earlier = @chapters[..@chapters.size - 1]
+    proof one_more_is_sound(earlier, last)
+    taken = share_of(last, added, join, chapter_size)
+
+    // A chapter knows nothing of those before it, and another program may have left this one empty.
+    last_logged = if last.strike_count == 0 { none } else { join.last_logged }
+    if taken > 0 and last.extended(added[..taken], last_logged) is some(longer) {
+      later = encode_chapters(added[taken..], precision, chapter_size)
+      return Notebook { precision, chapters: earlier + [longer] + later }
+    }
+  }
+
+  // In a new chapter, rounding could put these strikes on or before the last one.
+  if join.is_mid_session { return none }
   Notebook { precision, chapters: @chapters + encode_chapters(added, precision, chapter_size) }
 }
 
-// Adds strikes that come too soon to begin a chapter, since rounding could put them on or before
-// the last one. So the last chapter takes them, even if it's full, as far as the first place where
-// it may end. It's none if that chapter isn't just as this program would have written it.
-fn Notebook.joined(self, added: [Strike], last_logged: Time, chapter_size: Size) -> Notebook? {
-  proved require are_valid(added, @precision.places), are_sound(@chapters)
-  proved require @may_go_on(last_logged, added)
-  claim if result is some(longer) {
-    longer.precision == @precision and longer.joins(self, added, last_logged)
+// How many of the added strikes go in the last chapter.
+fn share_of(last: Chapter, added: [Strike], join: Join, chapter_size: Size) -> Size {
+  room = max(chapter_size - last.strike_count, 0)
+
+  // All do if they fit. Learning the dancer afresh each day would take about a twentieth more room.
+  if not join.is_mid_session {
+    return if added.size <= room { added.size } else { 0 }
   }
 
-  last = try @chapters.last()
-  if last.precision != @precision or last.strike_count == 0 { return none }
-  proof one_more_is_sound(@chapters[..@chapters.size - 1], last)
-  (_, end) = split(added, @precision.tolerance, max(chapter_size - last.strike_count, 0))[0]
-  longer = try last.extended(added[..end], last_logged)
-  later = encode_chapters(added[end..], @precision, chapter_size)
-  Notebook { ..self, chapters: @chapters[..@chapters.size - 1] + [longer] + later }
+  // Mid-session, they have to go beside the last strike. So even a full chapter takes them, as far
+  // as the first place where it may end.
+  if last.strike_count == 0 { return 0 }
+  (_, end) = split(added, last.precision.tolerance, room)[0]
+  end
 }
 
 // To save time, it restores from the old last chapter on, and only compares those before it.
@@ -430,15 +440,9 @@ fn Notebook.decode(self) -> Log {
 
   claim every book: Notebook {
     every added: List<Strike> {
-      if @extends(book, added) { succeeds and restores_addition(self, book, added) }
-    }
-  }
-
-  claim every book: Notebook {
-    every added: List<Strike> {
-      every last_logged: Time {
-        if @joins(book, added, last_logged) {
-          succeeds and restores_join(self, book, added, last_logged)
+      every last_logged: Time? {
+        if @extends(book, added, last_logged) {
+          succeeds and restores_addition(self, book, added, last_logged)
         }
       }
     }
@@ -453,20 +457,12 @@ fn Notebook.decode(self) -> Log {
 
   prove every book: Notebook {
     every added: List<Strike> {
-      if @extends(book, added) { restores_addition(self, book, added) }
-    }
-  } by {
-    extension_is_restored(self, book, added)
-  }
-
-  prove every book: Notebook {
-    every added: List<Strike> {
-      every last_logged: Time {
-        if @joins(book, added, last_logged) { restores_join(self, book, added, last_logged) }
+      every last_logged: Time? {
+        if @extends(book, added, last_logged) { restores_addition(self, book, added, last_logged) }
       }
     }
   } by {
-    join_is_restored(self, book, added, last_logged)
+    extension_is_restored(self, book, added, last_logged)
   }
 
   var log = Log { places: @precision.places }

@@ -227,6 +227,14 @@ test "a last chapter that restores, but that we wouldn't have written, is left a
   expect add(bytes, sample_with_jump(0)) fails overlap.Mismatch { .. }
 }
 
+test "an empty last chapter takes an ordinary addition, but not a mid-session one" {
+  book = open(sample_bytes)
+  bytes =
+    Notebook { ..book, chapters: book.chapters + [chapter.encode([], book.precision)] }.to_bytes()
+  expect open(add(bytes, late_log).bytes).chapters.map(part => part.strike_count) == [40, 10, 5]
+  expect add(bytes, sample_with_jump(0)) fails overlap.Mismatch { .. }
+}
+
 test "the check on an addition notices a strike that's lost or changed, old or new" {
   (book, stored) = (open(sample_bytes), unpack(sample_bytes).strikes)
   grown = add(sample_bytes, late_log).bytes

@@ -7,7 +7,7 @@ fn tap(time: Int, foot: Foot = :left, loudness: u16 = 100) -> Strike {
 const stored: List<Strike> = [tap(1000), tap(2000, :right), tap(3000)]
 
 fn skipped(had: [Strike], logged: [Strike], tolerance: Tolerance) -> Size {
-  size(Log { places: 6, strikes: had }, Log { places: 6, strikes: logged }, tolerance)
+  find_join(Log { places: 6, strikes: had }, Log { places: 6, strikes: logged }, tolerance).skipped
 }
 
 test "the overlap runs up to the last time plus the tolerance, and includes it" {
@@ -54,6 +54,6 @@ test "that's only for a log that starts more than the tolerance before the noteb
 
 test "and which has no more decimals than the notebook" {
   (had, grown) = (Log { places: 4, strikes: stored }, stored + [tap(3000, :right)])
-  expect size(had, Log { places: each(3, 4), strikes: grown }, 5) == 3
-  expect size(had, Log { places: 5, strikes: grown }, 5) fails Mismatch { end: 3000, .. }
+  expect find_join(had, Log { places: each(3, 4), strikes: grown }, 5).skipped == 3
+  expect find_join(had, Log { places: 5, strikes: grown }, 5) fails Mismatch { end: 3000, .. }
 }

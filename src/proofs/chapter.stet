@@ -137,13 +137,19 @@ spec fn Chapter.adds_to(self, kept: [Phrase], logged: [Strike], last_kept: Int) 
 
 pub spec fn Chapter.is_coding_of(self, logged: [Strike]) -> Bool { @adds_to([], logged, -1) }
 
-// Whether its last strike could have been logged at this time, and these strikes no earlier.
-pub spec fn Chapter.may_go_on(self, last_logged: Int, logged: [Strike]) -> Bool {
-  @strikes().last() is some(last)
-    and (last.time - last_logged).abs() <= @precision.tolerance
-    and last_logged % tick_of(@precision.places) == 0
+// Whether the last restored strike could have been logged at this time, and these ones no earlier.
+pub spec fn may_go_on(
+  restored: [Strike],
+  last_logged: Time?,
+  logged: [Strike],
+  precision: Precision,
+) -> Bool {
+  last = restored.last() else return last_logged is none
+  last_logged is some(time)
+    and (last.time - time).abs() <= precision.tolerance
+    and time % tick_of(precision.places) == 0
     and logged.first() is some(first)
-    and last_logged <= first.time
+    and time <= first.time
 }
 
 pub spec fn Chapter.continues(
@@ -153,7 +159,7 @@ pub spec fn Chapter.continues(
   last_logged: Time?,
 ) -> Bool {
   @precision == shorter.precision and any kept: List<Phrase> {
-    shorter.spells(kept) and @adds_to(kept, logged, last_logged else last_time(kept, @precision))
+    shorter.spells(kept) and @adds_to(kept, logged, last_logged else -1)
   }
 }
 
@@ -170,21 +176,13 @@ pub proof fn continuation_is_restored(
 ) {
   require longer.continues(shorter, logged, last_logged), longer.decodes(), shorter.decodes()
   claim is_kept_and_rounded(longer.strikes(), shorter.strikes(), logged, longer.precision.tolerance)
-  claim if last_logged is some(time) {
-    keeps_join(longer.strikes(), shorter.strikes(), logged, time)
-  }
-}
-
-// The restored time of these phrases' last strike, or -1 if there's none.
-spec fn last_time(phrases: [Phrase], precision: Precision) -> Int {
-  max(state_after(phrases, precision).performer.timeline.previous(), -1)
+  claim keeps_join(longer.strikes(), shorter.strikes(), logged, last_logged else -1)
 }
 
 proof fn last_time_is_last_strikes(phrases: [Phrase], precision: Precision) {
   decreases phrases.size
-  claim if strikes_in(phrases, precision).last() is some(last) {
-    state_after(phrases, precision).performer.timeline.previous() == last.time
-  }
+  claim state_after(phrases, precision).performer.timeline.previous()
+    == (strikes_in(phrases, precision).last()?.time else -tick_of(precision.places))
 
   if not phrases.is_empty() {
     last_time_is_last_strikes(phrases[..phrases.size - 1], precision)

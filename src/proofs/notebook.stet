@@ -156,13 +156,6 @@ proof fn first_chapters_are_restored(notebook: Notebook, logged: [Strike], count
   }
 }
 
-// Whether rounding can't move these logged strikes back as far as the restored ones.
-spec fn is_clear_of(restored: [Strike], logged: [Strike], tolerance: Int) -> Bool {
-  restored.is_empty()
-    or logged.is_empty()
-    or restored[restored.size - 1].time + tolerance < logged[0].time
-}
-
 proof fn rounding_keeps_promises(logged: [Strike], restored: [Strike], tolerance: Int) {
   require is_rounding(logged, restored, tolerance)
   claim fidelity.keeps_promises(logged, restored, tolerance)
@@ -180,97 +173,70 @@ proof fn rounding_keeps_promises(logged: [Strike], restored: [Strike], tolerance
 
 // ## Adding
 
-// Whether it restores, and these strikes are well after its own.
-spec fn Notebook.may_take(self, added: [Strike]) -> Bool {
-  are_sound(@chapters) and is_clear_of(strikes_of(@chapters), added, @precision.tolerance)
-}
-
 // Whether it has all of the other's phrases, and then the cheapest that were found for these
-// strikes, either in new chapters or in its last.
-spec fn Notebook.extends(self, other: Notebook, added: [Strike]) -> Bool {
-  count = other.chapters.size
-  if not other.may_take(added) { return false }
-  if @precision.tolerance != other.precision.tolerance or @chapters.size < count { return false }
-  if @chapters.size > count {
-    return @chapters[..count] == other.chapters
-      and Notebook { ..self, chapters: @chapters[count..] }.is_coding_of(added)
+// strikes. The other's last chapter takes some of them, and new chapters have the rest.
+spec fn Notebook.extends(self, other: Notebook, added: [Strike], last_logged: Time?) -> Bool {
+  (count, tolerance) = (other.chapters.size, other.precision.tolerance)
+  stored = strikes_of(other.chapters)
+  if not (are_sound(other.chapters) and may_go_on(stored, last_logged, added, @precision)) {
+    return false
   }
 
-  count > 0
-    and @chapters[..count - 1] == other.chapters[..count - 1]
-    and @chapters[count - 1].continues(other.chapters[count - 1], added, none)
-}
+  if @precision.tolerance != tolerance or @chapters.size < count { return false }
 
-spec fn restores_addition(longer: Notebook, book: Notebook, added: [Strike]) -> Bool {
-  (was, now) = (strikes_of(book.chapters), strikes_of(longer.chapters))
-  are_sound(longer.chapters) and is_kept_and_rounded(now, was, added, book.precision.tolerance)
-}
-
-proof fn extension_is_restored(longer: Notebook, book: Notebook, added: [Strike]) {
-  require longer.extends(book, added), all_decode(longer.chapters)
-  claim restores_addition(longer, book, added)
-
-  count = book.chapters.size
-  if longer.chapters.size > count {
-    coding_is_restored(Notebook { ..longer, chapters: longer.chapters[count..] }, added)
-    chapters_join(book.chapters, longer.chapters[count..])
-  } else {
-    chapter.continuation_is_restored(
-      longer.chapters[count - 1],
-      book.chapters[count - 1],
-      added,
-      none,
-    )
-    one_more_is_sound(book.chapters[..count - 1], book.chapters[count - 1])
-    one_more_is_sound(book.chapters[..count - 1], longer.chapters[count - 1])
-  }
-}
-
-// Whether its last strike could have been logged at this time, and these strikes no earlier.
-spec fn Notebook.may_go_on(self, last_logged: Int, added: [Strike]) -> Bool {
-  strikes_of(@chapters).last() is some(last)
-    and (last.time - last_logged).abs() <= @precision.tolerance
-    and last_logged % tick_of(@precision.places) == 0
-    and added.first() is some(first)
-    and last_logged <= first.time
-}
-
-// Like `extends`, for strikes that start in the other's last chapter, and may go on in new ones.
-spec fn Notebook.joins(self, other: Notebook, added: [Strike], last_logged: Time) -> Bool {
-  count = other.chapters.size
-  if not (0 < count <= @chapters.size and @precision == other.precision) { return false }
+  is_clear = is_clear_of(stored, added, tolerance)
+  later = Notebook { ..self, chapters: @chapters[count..] }
+  if @chapters[..count] == other.chapters { return is_clear and later.is_coding_of(added) }
+  if count == 0 { return false }
   (longer, shorter) = (@chapters[count - 1], other.chapters[count - 1])
-  end = longer.strike_count - shorter.strike_count
-  are_sound(other.chapters)
-    and not shorter.strikes().is_empty()
-    and 0 < end <= added.size
-    and may_cut(added, end, @precision.tolerance)
+  taken = longer.strike_count - shorter.strike_count
+  0 < taken <= added.size
+    and (if is_clear { taken == added.size } else { shorter.strike_count > 0 })
+    and may_cut(added, taken, tolerance)
     and @chapters[..count - 1] == other.chapters[..count - 1]
-    and longer.continues(shorter, added[..end], last_logged)
-    and Notebook { ..self, chapters: @chapters[count..] }.is_coding_of(added[end..])
+    and longer.continues(shorter, added[..taken], last_logged_in(shorter, last_logged))
+    and later.is_coding_of(added[taken..])
 }
 
-spec fn restores_join(
+// When the last chapter's last strike was logged, given when the notebook's was.
+spec fn last_logged_in(last: Chapter, last_logged: Time?) -> Time? {
+  if last.strike_count == 0 { none } else { last_logged }
+}
+
+spec fn restores_addition(
   longer: Notebook,
   book: Notebook,
   added: [Strike],
-  last_logged: Time,
+  last_logged: Time?,
 ) -> Bool {
-  restores_addition(longer, book, added)
-    and keeps_join(strikes_of(longer.chapters), strikes_of(book.chapters), added, last_logged)
+  (was, now) = (strikes_of(book.chapters), strikes_of(longer.chapters))
+  are_sound(longer.chapters)
+    and is_kept_and_rounded(now, was, added, book.precision.tolerance)
+    and keeps_join(now, was, added, last_logged else -1)
 }
 
-proof fn join_is_restored(longer: Notebook, book: Notebook, added: [Strike], last_logged: Time) {
-  require longer.joins(book, added, last_logged), all_decode(longer.chapters)
-  claim restores_join(longer, book, added, last_logged)
+proof fn extension_is_restored(
+  longer: Notebook,
+  book: Notebook,
+  added: [Strike],
+  last_logged: Time?,
+) {
+  require longer.extends(book, added, last_logged), all_decode(longer.chapters)
+  claim restores_addition(longer, book, added, last_logged)
 
   count = book.chapters.size
-  (earlier, later) = (book.chapters[..count - 1], longer.chapters[count..])
-  (grown, last) = (longer.chapters[count - 1], book.chapters[count - 1])
-  end = grown.strike_count - last.strike_count
-  chapter.continuation_is_restored(grown, last, added[..end], last_logged)
-  one_more_is_sound(earlier, last)
-  one_more_is_sound(earlier, grown)
-  coding_is_restored(Notebook { ..longer, chapters: later }, added[end..])
-  chapters_join(earlier + [grown], later)
+  later = Notebook { ..longer, chapters: longer.chapters[count..] }
+  if longer.chapters[..count] == book.chapters {
+    coding_is_restored(later, added)
+    chapters_join(book.chapters, later.chapters)
+  } else {
+    (earlier, last) = (book.chapters[..count - 1], book.chapters[count - 1])
+    grown = longer.chapters[count - 1]
+    taken = grown.strike_count - last.strike_count
+    chapter.continuation_is_restored(grown, last, added[..taken], last_logged_in(last, last_logged))
+    one_more_is_sound(earlier, last)
+    one_more_is_sound(earlier, grown)
+    coding_is_restored(later, added[taken..])
+    chapters_join(earlier + [grown], later.chapters)
+  }
 }
