@@ -3,14 +3,14 @@ part proofs/chapter
 
 import ./beat { Beat }
 import ./fidelity { keeps_strike }
-import ./performer { Performer, Stage, time_before }
+import ./performer { Performer, Stage, keeps_order, last_logged_after }
 import ./phrase { Phrase, max_notes }
 import ./phrase_code { PhraseCode }
 import ./range_coder { Damaged, Decoder, Encoder, Span, spent_ranks_by_bits }
 import ./search { Dancer }
 import ./strength
 import ./strikes { Strike, Time, are_valid, are_whole_ticks, tick_of }
-import ./timeline { Precision }
+import ./timeline { LastLogged, Precision }
 
 pub data Chapter { precision: Precision, strike_count: Size, bytes: List<u8> }
 
@@ -20,7 +20,7 @@ type Writer {
   code: PhraseCode,
   encoder: Encoder,
   has_beat: Bool = false,
-  last_logged: Int = -1,  // when the last strike was logged
+  last_logged: LastLogged = none,
   phrases: ProofOnly<List<Phrase>> = proof_only([]),
 }
 
@@ -95,28 +95,28 @@ spec fn State.is_cheapest(
   self,
   chosen: Phrase,
   logged: [Strike],
-  logged_before: Int,
+  last_logged: LastLogged,
   beats: [Beat],
 ) -> Bool {
-  free = @described(logged, none, logged_before) else return false
+  free = @described(logged, none, last_logged) else return false
   span = @after(chosen).span
-  chosen == @described(logged, chosen.beat, logged_before)
+  chosen == @described(logged, chosen.beat, last_logged)
     and (if chosen.beat is some(beat) {
       beats.has(beat) and span.has_fewer_bits_than(@after(free).span)
     })
     and every beat in beats {
-      @described(logged, beat, logged_before) is some(rival)
+      @described(logged, beat, last_logged) is some(rival)
         and not @after(rival).span.has_fewer_bits_than(span)
     }
 }
 
 // Whether each phrase after the `kept` ones was the cheapest, of free timing and all the beats that
-// the search found. `last_kept` is when the kept ones' last strike was logged.
+// the search found. `last_logged` is when the kept ones' last strike was logged.
 spec fn are_cheapest(
   phrases: [Phrase],
   kept: [Phrase],
   logged: [Strike],
-  last_kept: Int,
+  last_logged: LastLogged,
   precision: Precision,
 ) -> Bool {
   decreases phrases.size
@@ -129,10 +129,14 @@ spec fn are_cheapest(
   state = state_after(earlier, precision)
   own = logged[start..]
   dancer = dancer_of(state.performer, state.code)
-  logged_before = time_before(logged, start, last_kept)
-  are_cheapest(earlier, kept, logged[..start], last_kept, precision)
+  are_cheapest(earlier, kept, logged[..start], last_logged, precision)
     and search.find_beats(own, dancer) returns _
-    and state.is_cheapest(last, own, logged_before, search.find_beats(own, dancer))
+    and state.is_cheapest(
+      last,
+      own,
+      last_logged_after(logged[..start], last_logged),
+      search.find_beats(own, dancer),
+    )
 }
 
 pub fn encode(strikes: [Strike], precision: Precision) -> Chapter {
@@ -145,7 +149,7 @@ pub fn encode(strikes: [Strike], precision: Precision) -> Chapter {
 
 // Returns this chapter with more phrases after its own, which make use of all that it has learned.
 // It's none if the chapter isn't just as this program would have written it.
-pub fn Chapter.extended(self, strikes: [Strike], last_logged: Time?) -> Chapter? {
+pub fn Chapter.extended(self, strikes: [Strike], last_logged: LastLogged) -> Chapter? {
   require @strike_count + strikes.size <= Size.max_items()
   proved require are_valid(strikes, @precision.places)
   proved require @decodes(), may_go_on(@strikes(), last_logged, strikes, @precision)
@@ -157,12 +161,12 @@ pub fn Chapter.extended(self, strikes: [Strike], last_logged: Time?) -> Chapter?
 }
 
 // Writes a chapter's phrases again, as they were described, so that nothing is rounded twice.
-fn Writer.at_end_of(chapter: Chapter, last_logged: Time?) -> Writer? {
+fn Writer.at_end_of(chapter: Chapter, last_logged: LastLogged) -> Writer? {
   claim if succeeds and result is some(writer) {
     writer.phrases.size <= chapter.strike_count
       and chapter.spells(writer.phrases)
       and writer.is_ready(chapter.precision)
-      and writer.last_logged == (last_logged else -1)
+      and writer.last_logged == last_logged
   }
 
   var writer = Writer.new(chapter.precision), strikes = List<Strike>()
@@ -183,7 +187,7 @@ fn Writer.at_end_of(chapter: Chapter, last_logged: Time?) -> Writer? {
   writer.encoder.finish(edit bytes)
   if bytes != chapter.bytes or strikes.size != chapter.strike_count { return none }
 
-  writer.last_logged = last_logged else -1
+  writer.last_logged = last_logged
   writer
 }
 

@@ -24,7 +24,7 @@ import ./strength
 import ./strikes {
   Log, Places, Strike, Time, are_valid, are_whole_ticks, is_valid, tick_of, time_limit,
 }
-import ./timeline { Precision, Tolerance }
+import ./timeline { LastLogged, Precision, Tolerance }
 
 const magic = "TAP"
 const uniform_version: u8 = 1
@@ -110,7 +110,7 @@ pub fn add(bytes: [u8], log: Log, chapter_size: Size = usual_chapter_size) -> Ad
     grown.precision.tolerance == tolerance
       and now.places == max(was.places, log.places)
       and is_kept_and_rounded(now.strikes, was.strikes, added, tolerance)
-      and keeps_join(now.strikes, was.strikes, added, last_logged else -1)
+      and keeps_join(now.strikes, was.strikes, added, last_logged)
       and grown.extends(book, added, last_logged)
   }
 
@@ -440,7 +440,7 @@ fn Notebook.decode(self) -> Log {
 
   claim every book: Notebook {
     every added: List<Strike> {
-      every last_logged: Time? {
+      every last_logged: LastLogged {
         if @extends(book, added, last_logged) {
           succeeds and restores_addition(self, book, added, last_logged)
         }
@@ -457,7 +457,7 @@ fn Notebook.decode(self) -> Log {
 
   prove every book: Notebook {
     every added: List<Strike> {
-      every last_logged: Time? {
+      every last_logged: LastLogged {
         if @extends(book, added, last_logged) { restores_addition(self, book, added, last_logged) }
       }
     }

@@ -5,12 +5,12 @@
 // jump, the overlap can end with new strikes.
 import ./strength
 import ./strikes { Log, Places, Strike, Time, are_in_order }
-import ./timeline { Tolerance }
+import ./timeline { LastLogged, Tolerance }
 
 pub data Join {
-  skipped: Size,         // how many of the log's strikes the notebook already has
-  is_mid_session: Bool,  // whether the first new strike is in the overlap
-  last_logged: Time?,    // of the notebook's last strike, as `last_logged_of` says
+  skipped: Size,            // how many of the log's strikes the notebook already has
+  is_mid_session: Bool,     // whether the first new strike is in the overlap
+  last_logged: LastLogged,  // of the notebook's last strike, as `last_logged_of` says
 }
 
 // Has the notebook's last restored time, and its decimals.
@@ -65,14 +65,13 @@ pub spec fn is_clear_of(stored: [Strike], added: [Strike], tolerance: Int) -> Bo
 }
 
 // When the notebook's last strike was logged. Mid-session, that's the last skipped strike's time.
-// Otherwise the log needn't have it, and the restored time stands in, as the new strikes are later
-// than both.
+// Otherwise the log needn't have that strike, and its restored time stands in.
 pub spec fn last_logged_of(
   stored: [Strike],
   skipped: [Strike],
   added: [Strike],
   tolerance: Int,
-) -> Time? {
+) -> LastLogged {
   if is_clear_of(stored, added, tolerance) { stored.last()?.time } else { skipped.last()?.time }
 }
 

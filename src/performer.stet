@@ -9,7 +9,7 @@ import ./pulse { Pulse }
 import ./range_coder { Damaged }
 import ./strength
 import ./strikes { Foot, Strike, Time, are_in_order, time_limit }
-import ./timeline { Precision, Prediction, Timeline }
+import ./timeline { LastLogged, Precision, Prediction, Timeline }
 
 pub type Performer { pub readonly timeline: Timeline, pub readonly habits: Habits = Habits.new() }
 
@@ -17,35 +17,38 @@ pub fn Performer.new(precision: Precision) -> Performer {
   Performer { timeline: Timeline.new(precision) }
 }
 
-// With no beat, the strikes are described in free timing. `logged_before` is the true time of the
-// last strike that was described, or -1 if there was none.
-pub fn Performer.describe(edit self, strikes: [Strike], beat: Beat?, logged_before: Int) -> Phrase {
+// With no beat, the strikes are described in free timing.
+pub fn Performer.describe(
+  edit self,
+  strikes: [Strike],
+  beat: Beat?,
+  last_logged: LastLogged,
+) -> Phrase {
   require 1 <= strikes.size <= max_notes, (beat?.spots.size else strikes.size) == strikes.size
-  proved require @may_describe(strikes, logged_before)
+  proved require @may_describe(strikes, last_logged)
   claim never panics
   claim result.beat == beat, result.notes.size == strikes.size, have_codes(result.notes, beat)
 
   // Performing the phrase leads to this same state, and restores every strike.
   claim (old self).played(result.notes, beat) is some(stage)
     and stage.performer == self
-    and (old self).rounds(strikes, logged_before, stage)
+    and (old self).rounds(strikes, last_logged, stage)
 
-  var notes = List<Note>(), pulse: Pulse? = none, last_logged = logged_before
+  var notes = List<Note>(), pulse: Pulse? = none
   notes.reserve(strikes.size)
   for at, strike in strikes {
-    invariant have_codes(notes, beat),
-      notes.size == at,
-      last_logged == time_before(strikes, at, logged_before)
-    invariant is_possible(pulse, beat, at - 1, at), @timeline.is_close_to(last_logged)
+    invariant have_codes(notes, beat), notes.size == at
+    invariant is_possible(pulse, beat, at - 1, at),
+      @timeline.is_close_to(last_logged_after(strikes[..at], last_logged))
     invariant (old self).played(notes, beat) is some(stage)
       and stage.performer == self
       and stage.pulse == pulse
-      and (old self).rounds(strikes[..at], logged_before, stage)
+      and (old self).rounds(strikes[..at], last_logged, stage)
 
     predicted = @predict(beat, at, strike.foot, edit pulse)
-    (offset, time) = @timeline.round(strike.time, last_logged, predicted)
+    last_logged_now = if at == 0 { last_logged } else { strikes[at - 1].time }
+    (offset, time) = @timeline.round(strike.time, last_logged_now, predicted)
     @follow(beat, at, strike.foot, time, predicted, edit pulse)
-    last_logged = strike.time
     notes.push(Note { foot: strike.foot, level: strength.to_level(strike.strength), offset })
   }
 

@@ -11,6 +11,11 @@ pub type Tolerance = Int where 0 <= it <= second
 
 pub data Precision { places: Places, tolerance: Tolerance }
 
+// When the previous strike was logged, or none if there wasn't one. It only decides whether the
+// next strike is tied with that one. So once the log is gone, the restored time can stand in for
+// it, as long as the next strike is later than both.
+pub type LastLogged = Time?
+
 // A strike is at exactly the time of the one before, or some steps from where it was predicted.
 pub type Offset = tied | steps(Int)
 
@@ -30,7 +35,7 @@ pub type Timeline {
   claim @reach * @tick <= second, @last * @tick < 2 * time_limit
 
 pub fn Timeline.new(precision: Precision) -> Timeline {
-  claim result.tolerance() <= precision.tolerance, result.is_close_to(-1)
+  claim result.tolerance() <= precision.tolerance, result.is_close_to(none)
 
   tick = tick_of(precision.places)
   Timeline { tick, reach: precision.tolerance / tick, last: -1 }
@@ -49,9 +54,13 @@ pub fn Timeline.step(self) -> Int { (2 * @reach + 1) * @tick }
 // The previous strike's restored time, or one tick before 0 if there was none.
 pub fn Timeline.previous(self) -> Int { @last * @tick }
 
-// `logged_before` is the previous strike's time in the log, or is negative if there was none.
-pub fn Timeline.measure(self, time: Time, logged_before: Int, predicted: Prediction) -> Offset {
-  if time == logged_before { return :tied }
+pub fn Timeline.measure(
+  self,
+  time: Time,
+  last_logged: LastLogged,
+  predicted: Prediction,
+) -> Offset {
+  if time == last_logged { return :tied }
   :steps((time / @tick - @nearest_tick(predicted) + @reach).floor_div(2 * @reach + 1))
 }
 
@@ -78,10 +87,10 @@ pub fn Timeline.place(edit self, offset: Offset, predicted: Prediction) -> Time?
 
 fn Timeline.nearest_tick(self, predicted: Prediction) -> Int { (predicted + @tick / 2) / @tick }
 
-// Whether the previous strike was restored within the tolerance of this time. -1 stands for none.
-pub spec fn Timeline.is_close_to(self, logged: Int) -> Bool {
-  if logged == -1 { return @last == -1 }
-  0 <= logged < time_limit
+// Whether the previous strike was restored within the tolerance of when it was logged.
+pub spec fn Timeline.is_close_to(self, last_logged: LastLogged) -> Bool {
+  logged = last_logged else return @last == -1
+  logged < time_limit
     and logged % @tick == 0
     and @last >= 0
     and (@last - logged / @tick).abs() <= @reach
@@ -97,19 +106,19 @@ pub spec fn Timeline.placed(self, offset: Offset, predicted: Prediction) -> (Tim
 pub fn Timeline.round(
   edit self,
   time: Time,
-  logged_before: Int,
+  last_logged: LastLogged,
   predicted: Prediction,
 ) -> (Offset, Time) {
-  proved require @is_close_to(logged_before)
-  proved require logged_before <= time < time_limit, time % @tick == 0
+  proved require @is_close_to(last_logged)
+  proved require (last_logged else 0) <= time < time_limit, time % @tick == 0
   claim never panics
   claim (old self).placed(result.0, predicted) == (self, some(result.1))
   claim result.0.has_code(may_be_early: predicted != old @previous())
 
   // Whatever was predicted, it's within the tolerance, and only tied if it was logged so.
   claim @is_close_to(time), (result.1 - time).abs() <= @tolerance()
-  claim if time == logged_before { result.1 == old @previous() } else { result.1 > old @previous() }
+  claim if time == last_logged { result.1 == old @previous() } else { result.1 > old @previous() }
 
-  offset = @measure(time, logged_before, predicted)
+  offset = @measure(time, last_logged, predicted)
   (offset, @place(offset, predicted) else panic("a measured offset is in range"))
 }

@@ -2,11 +2,11 @@ const five_ms = Precision { places: 3, tolerance: 5_000 }
 
 // Restores times in ms, each of which is predicted at the same moment.
 fn restore(logged: [Int], predicted: Int, precision: Precision = five_ms) -> List<Int> {
-  var timeline = Timeline.new(precision), before = -1, restored = List<Int>()
+  var timeline = Timeline.new(precision), last_logged: LastLogged = none, restored = List<Int>()
   for ms in logged {
-    offset = timeline.measure(ms * 1000, before, predicted * 1000)
+    offset = timeline.measure(ms * 1000, last_logged, predicted * 1000)
     restored.push((timeline.place(offset, predicted * 1000) else panic("it's in range")) / 1000)
-    before = ms * 1000
+    last_logged = ms * 1000
   }
 
   restored

@@ -69,15 +69,15 @@ pub spec fn Chapter.strikes(self) -> [Strike] {
 // ## Writing
 
 // The phrase that these strikes would be, on this beat or in free timing.
-spec fn State.described(self, logged: [Strike], beat: Beat?, logged_before: Int) -> Phrase? {
+spec fn State.described(self, logged: [Strike], beat: Beat?, last_logged: LastLogged) -> Phrase? {
   if not (1 <= logged.size <= max_notes
       and (beat?.spots.size else logged.size) == logged.size
-      and @performer.may_describe(logged, logged_before)) {
+      and @performer.may_describe(logged, last_logged)) {
     return none
   }
 
   var performer = @performer
-  described = performer.describe(logged, beat, logged_before)
+  described = performer.describe(logged, beat, last_logged)
   described
 }
 
@@ -101,22 +101,20 @@ pub spec fn is_kept_and_rounded(
 }
 
 // Whether the first strike after the `kept` ones comes back with the last of them if it was logged
-// with it, at `last_kept`, and later if it was logged later.
+// with it, at `last_logged`, and later if it was logged later.
 pub spec fn keeps_join(
   restored: [Strike],
   kept: [Strike],
   logged: [Strike],
-  last_kept: Int,
+  last_logged: LastLogged,
 ) -> Bool {
   if kept.is_empty() or logged.is_empty() { return true }
   if restored.size <= kept.size { return false }
-  (before, after) = (kept[kept.size - 1].time, restored[kept.size].time)
-  (last_kept == logged[0].time and before == after)
-    or (last_kept < logged[0].time and before < after)
+  keeps_order(last_logged, logged[0].time, kept[kept.size - 1].time, restored[kept.size].time)
 }
 
 // Whether the chapter has the `kept` phrases, and then those for these strikes.
-spec fn Chapter.adds_to(self, kept: [Phrase], logged: [Strike], last_kept: Int) -> Bool {
+spec fn Chapter.adds_to(self, kept: [Phrase], logged: [Strike], last_logged: LastLogged) -> Bool {
   logged.size <= Size.max_items() and any phrases: List<Phrase> {
     @spells(phrases)
       and is_kept_and_rounded(
@@ -129,18 +127,18 @@ spec fn Chapter.adds_to(self, kept: [Phrase], logged: [Strike], last_kept: Int) 
         strikes_in(phrases, @precision),
         strikes_in(kept, @precision),
         logged,
-        last_kept,
+        last_logged,
       )
-      and are_cheapest(phrases, kept, logged, last_kept, @precision)
+      and are_cheapest(phrases, kept, logged, last_logged, @precision)
   }
 }
 
-pub spec fn Chapter.is_coding_of(self, logged: [Strike]) -> Bool { @adds_to([], logged, -1) }
+pub spec fn Chapter.is_coding_of(self, logged: [Strike]) -> Bool { @adds_to([], logged, none) }
 
 // Whether the last restored strike could have been logged at this time, and these ones no earlier.
 pub spec fn may_go_on(
   restored: [Strike],
-  last_logged: Time?,
+  last_logged: LastLogged,
   logged: [Strike],
   precision: Precision,
 ) -> Bool {
@@ -156,11 +154,10 @@ pub spec fn Chapter.continues(
   self,
   shorter: Chapter,
   logged: [Strike],
-  last_logged: Time?,
+  last_logged: LastLogged,
 ) -> Bool {
-  @precision == shorter.precision and any kept: List<Phrase> {
-    shorter.spells(kept) and @adds_to(kept, logged, last_logged else -1)
-  }
+  @precision == shorter.precision
+    and any kept: List<Phrase> { shorter.spells(kept) and @adds_to(kept, logged, last_logged) }
 }
 
 pub proof fn coding_is_restored(chapter: Chapter, logged: [Strike]) {
@@ -172,11 +169,11 @@ pub proof fn continuation_is_restored(
   longer: Chapter,
   shorter: Chapter,
   logged: [Strike],
-  last_logged: Time?,
+  last_logged: LastLogged,
 ) {
   require longer.continues(shorter, logged, last_logged), longer.decodes(), shorter.decodes()
   claim is_kept_and_rounded(longer.strikes(), shorter.strikes(), logged, longer.precision.tolerance)
-  claim keeps_join(longer.strikes(), shorter.strikes(), logged, last_logged else -1)
+  claim keeps_join(longer.strikes(), shorter.strikes(), logged, last_logged)
 }
 
 proof fn last_time_is_last_strikes(phrases: [Phrase], precision: Precision) {
@@ -202,7 +199,7 @@ spec fn Writer.follows(self, before: Writer, strikes: [Strike]) -> Bool {
     and @phrases == before.phrases + [last]
     and @state() == before.state().after(last)
     and @encoder.drained() == before.encoder.drained()
-    and @last_logged == time_before(strikes, strikes.size, before.last_logged)
+    and @last_logged == last_logged_after(strikes, before.last_logged)
     and before.performer.played(last.notes, last.beat) is some(stage)
     and before.performer.rounds(strikes, before.last_logged, stage)
 }
@@ -211,7 +208,7 @@ spec fn Writer.has_written(
   self,
   kept: [Phrase],
   logged: [Strike],
-  last_kept: Int,
+  last_logged: LastLogged,
   precision: Precision,
 ) -> Bool {
   (before, restored) = (strikes_in(kept, precision), strikes_in(@phrases, precision))
@@ -219,8 +216,8 @@ spec fn Writer.has_written(
   stage = Stage { performer: @performer, pulse: none, strikes: restored[before.size..] }
   kept.size <= @phrases.size <= kept.size + logged.size
     and @state() == state_after(@phrases, precision)
-    and @last_logged == time_before(logged, logged.size, last_kept)
-    and state_after(kept, precision).performer.rounds(logged, last_kept, stage)
+    and @last_logged == last_logged_after(logged, last_logged)
+    and state_after(kept, precision).performer.rounds(logged, last_logged, stage)
 }
 
 proof fn writes_on(
@@ -229,11 +226,11 @@ proof fn writes_on(
   kept: [Phrase],
   done: [Strike],
   next: [Strike],
-  last_kept: Int,
+  last_logged: LastLogged,
   precision: Precision,
 ) {
-  require before.has_written(kept, done, last_kept, precision), writer.follows(before, next)
-  claim writer.has_written(kept, done + next, last_kept, precision)
+  require before.has_written(kept, done, last_logged, precision), writer.follows(before, next)
+  claim writer.has_written(kept, done + next, last_logged, precision)
 }
 
 proof fn has_coded(
@@ -241,18 +238,18 @@ proof fn has_coded(
   chapter: Chapter,
   kept: [Phrase],
   logged: [Strike],
-  last_kept: Int,
+  last_logged: LastLogged,
 ) {
   spec precision = chapter.precision
   spec count = strikes_in(kept, precision).size
 
-  require writer.has_written(kept, logged, last_kept, precision),
+  require writer.has_written(kept, logged, last_logged, precision),
     writer.encoder.span().ends_in(chapter.bytes)
   require state_after(kept, precision).performer.timeline.has(precision)
   require chapter.strike_count == count + logged.size, kept.size + logged.size <= Size.max_items()
-  require are_cheapest(writer.phrases, kept, logged, last_kept, precision)
+  require are_cheapest(writer.phrases, kept, logged, last_logged, precision)
 
-  claim chapter.adds_to(kept, logged, last_kept)
+  claim chapter.adds_to(kept, logged, last_logged)
 
   last_time_is_last_strikes(kept, precision)
   restored = strikes_in(writer.phrases, precision)[count..]

@@ -175,7 +175,7 @@ proof fn rounding_keeps_promises(logged: [Strike], restored: [Strike], tolerance
 
 // Whether it has all of the other's phrases, and then the cheapest that were found for these
 // strikes. The other's last chapter takes some of them, and new chapters have the rest.
-spec fn Notebook.extends(self, other: Notebook, added: [Strike], last_logged: Time?) -> Bool {
+spec fn Notebook.extends(self, other: Notebook, added: [Strike], last_logged: LastLogged) -> Bool {
   (count, tolerance) = (other.chapters.size, other.precision.tolerance)
   stored = strikes_of(other.chapters)
   if not (are_sound(other.chapters) and may_go_on(stored, last_logged, added, @precision)) {
@@ -199,7 +199,7 @@ spec fn Notebook.extends(self, other: Notebook, added: [Strike], last_logged: Ti
 }
 
 // When the last chapter's last strike was logged, given when the notebook's was.
-spec fn last_logged_in(last: Chapter, last_logged: Time?) -> Time? {
+spec fn last_logged_in(last: Chapter, last_logged: LastLogged) -> LastLogged {
   if last.strike_count == 0 { none } else { last_logged }
 }
 
@@ -207,19 +207,19 @@ spec fn restores_addition(
   longer: Notebook,
   book: Notebook,
   added: [Strike],
-  last_logged: Time?,
+  last_logged: LastLogged,
 ) -> Bool {
   (was, now) = (strikes_of(book.chapters), strikes_of(longer.chapters))
   are_sound(longer.chapters)
     and is_kept_and_rounded(now, was, added, book.precision.tolerance)
-    and keeps_join(now, was, added, last_logged else -1)
+    and keeps_join(now, was, added, last_logged)
 }
 
 proof fn extension_is_restored(
   longer: Notebook,
   book: Notebook,
   added: [Strike],
-  last_logged: Time?,
+  last_logged: LastLogged,
 ) {
   require longer.extends(book, added, last_logged), all_decode(longer.chapters)
   claim restores_addition(longer, book, added, last_logged)

@@ -49,34 +49,55 @@ proof fn earlier_notes_play(performer: Performer, notes: [Note], beat: Beat?, co
   }
 }
 
-pub spec fn Performer.may_describe(self, strikes: [Strike], logged_before: Int) -> Bool {
-  @timeline.is_close_to(logged_before)
+pub spec fn Performer.may_describe(self, strikes: [Strike], last_logged: LastLogged) -> Bool {
+  @timeline.is_close_to(last_logged)
     and are_in_order(strikes)
-    and (strikes.is_empty() or logged_before <= strikes[0].time)
+    and (strikes.is_empty() or (last_logged else 0) <= strikes[0].time)
     and every strike in strikes {
       strike.time < time_limit and strike.time % @timeline.tick == 0
     }
 }
 
 // Whether going from this performer to the stage has kept the promises for these strikes.
-pub spec fn Performer.rounds(self, logged: [Strike], logged_before: Int, stage: Stage) -> Bool {
+pub spec fn Performer.rounds(
+  self,
+  logged: [Strike],
+  last_logged: LastLogged,
+  stage: Stage,
+) -> Bool {
   (restored, timeline) = (stage.strikes, stage.performer.timeline)
   restored.size == logged.size
     and timeline.tick == @timeline.tick
     and timeline.tolerance() == @timeline.tolerance()
-    and timeline.is_close_to(time_before(logged, logged.size, logged_before))
+    and timeline.is_close_to(last_logged_after(logged, last_logged))
     and timeline.previous() == time_before(restored, logged.size, @timeline.previous())
     and every at in 0..logged.size {
       (was, now) = (logged[at], restored[at])
-      logged_gap = was.time - time_before(logged, at, logged_before)
-      restored_gap = now.time - time_before(restored, at, @timeline.previous())
+      previous = time_before(restored, at, @timeline.previous())
       now.foot == was.foot
         and now.strength == strength.from_level(strength.to_level(was.strength))
         and (now.time - was.time).abs() <= @timeline.tolerance()
-        and ((logged_gap > 0 and restored_gap > 0) or (logged_gap == 0 and restored_gap == 0))
+        and keeps_order(last_logged_after(logged[..at], last_logged), was.time, previous, now.time)
     }
 }
 
-pub spec fn time_before(strikes: [Strike], at: Int, first: Int) -> Int {
+// Whether a strike comes back with the previous one if it was logged with it, and later if it was
+// logged later.
+pub spec fn keeps_order(
+  last_logged: LastLogged,
+  logged: Int,
+  previous: Int,
+  restored: Int,
+) -> Bool {
+  before = last_logged else return previous < restored
+  (before == logged and previous == restored) or (before < logged and previous < restored)
+}
+
+pub spec fn last_logged_after(logged: [Strike], last_logged: LastLogged) -> LastLogged {
+  if logged.last() is some(last) { last.time } else { last_logged }
+}
+
+// The restored time of the strike before this one.
+spec fn time_before(strikes: [Strike], at: Int, first: Int) -> Int {
   if 1 <= at <= strikes.size { strikes[at - 1].time } else { first }
 }
