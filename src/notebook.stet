@@ -68,20 +68,30 @@ pub fn pack(log: Log, tolerance: Tolerance, chapter_size: Size = usual_chapter_s
   require is_well_formed(log), chapter_size >= 1
   proved require is_valid(log)
   claim is_notebook_of(result, log, tolerance)
-  claim restore(result) is some(back)
+  claim unpack(result) returns back
     and back.places == log.places
     and is_rounding(log.strikes, back.strikes, tolerance)
     and fidelity.keeps_promises(log.strikes, back.strikes, tolerance)
 
   bytes = encode(log, tolerance, chapter_size)
-  is_sound = restore(bytes) is some(back)
-    and back.places == log.places
-    and fidelity.is_faithful(log.strikes, back.strikes, tolerance)
+  proof packing_is_restored(bytes, log, tolerance)
+  is_sound = is_packing_of(bytes, log, tolerance)
 
   // No valid log fails the check. It stays, in case the machine or the toolchain is at fault.
   prove is_sound
   if not is_sound { panic("a new notebook doesn't match its log") }
   bytes
+}
+
+// Every notebook that `pack` could make is restored, and keeps the promises to its log.
+pub proof fn packing_is_restored(bytes: [u8], log: Log, tolerance: Tolerance) {
+  require is_notebook_of(bytes, log, tolerance)
+  claim unpack(bytes) returns back
+    and back.places == log.places
+    and is_rounding(log.strikes, back.strikes, tolerance)
+    and fidelity.keeps_promises(log.strikes, back.strikes, tolerance)
+
+  coding_is_restored(open(bytes), log.strikes)
 }
 
 // A notebook after an `add`, and how many of the log's strikes it already had.
@@ -135,6 +145,8 @@ pub fn add(bytes: [u8], log: Log, chapter_size: Size = usual_chapter_size) -> Ad
     end: stored.strikes[stored.strikes.size - 1].time,
     places: stored.places,
   }
+
+  proof extension_is_restored(longer, book, added, join.last_logged)
 
   // As in `pack`, this only guards against the machine or the toolchain.
   grown = longer.to_bytes()
@@ -240,8 +252,14 @@ fn is_extension(
     )
 }
 
-fn restore(bytes: [u8]) -> Log? {
-  unpack(bytes) catch _ { return none }
+fn is_packing_of(bytes: [u8], log: Log, tolerance: Tolerance) -> Bool {
+  claim result
+    == (unpack(bytes) returns back
+      and back.places == log.places
+      and fidelity.keeps_promises(log.strikes, back.strikes, tolerance))
+
+  back = unpack(bytes) catch _ { return false }
+  back.places == log.places and fidelity.is_faithful(log.strikes, back.strikes, tolerance)
 }
 
 // Whether reading a log's lines could have given this.
@@ -394,23 +412,11 @@ pub fn unpack(bytes: [u8]) -> Log {
   claim if succeeds { are_whole_ticks(result.strikes, result.places) }
   claim if succeeds { has_right_checksum(bytes) }
 
-  // Every notebook that `pack` could make is restored, and keeps the promises to its log.
-  claim every log: Log {
-    every tolerance: Tolerance {
-      if is_notebook_of(bytes, log, tolerance) {
-        succeeds
-          and result.places == log.places
-          and is_rounding(log.strikes, result.strikes, tolerance)
-          and fidelity.keeps_promises(log.strikes, result.strikes, tolerance)
-      }
-    }
-  }
-
   open(bytes).decode()
 }
 
 fn decode_each(chapters: [Chapter]) -> List<List<Strike>> {
-  claim if (every part in chapters { part.decodes() or part.is_readable() }) { succeeds }
+  claim if are_readable(chapters) { succeeds }
   claim if succeeds {
     result.size == chapters.size and every at, part in chapters {
       part.decodes()
@@ -430,41 +436,9 @@ fn Notebook.decode(self) -> Log {
       and are_whole_ticks(result.strikes, result.places)
   }
 
-  claim every logged: List<Strike> {
-    if @is_coding_of(logged) {
-      succeeds
-        and is_rounding(logged, result.strikes, @precision.tolerance)
-        and fidelity.keeps_promises(logged, result.strikes, @precision.tolerance)
-    }
-  }
-
-  claim every book: Notebook {
-    every added: List<Strike> {
-      every last_logged: LastLogged {
-        if @extends(book, added, last_logged) {
-          succeeds and restores_addition(self, book, added, last_logged)
-        }
-      }
-    }
-  }
+  claim if are_readable(@chapters) { all_decode(@chapters) }
 
   parts = decode_each(@chapters)
-  prove every logged: List<Strike> {
-    if @is_coding_of(logged) { restores_coding(self, logged) }
-  } by {
-    coding_is_restored(self, logged)
-  }
-
-  prove every book: Notebook {
-    every added: List<Strike> {
-      every last_logged: LastLogged {
-        if @extends(book, added, last_logged) { restores_addition(self, book, added, last_logged) }
-      }
-    }
-  } by {
-    extension_is_restored(self, book, added, last_logged)
-  }
-
   var log = Log { places: @precision.places }
   log.strikes.reserve(parts.sum(part => part.size))
   for at, part in take parts {
@@ -474,12 +448,7 @@ fn Notebook.decode(self) -> Log {
 
     prove is_sound_at(@chapters, at) == comes_after(log.strikes, part)
     proof strikes.more_places(part, @chapters[at].precision.places, @precision.places)
-    if log.strikes.last() is some(last)
-        and part.first() is some(first)
-        and first.time <= last.time {
-      fail Damaged {}
-    }
-
+    check_order(log.strikes.last()?.time, part.first()?.time)
     log.strikes.extend(part)
   }
 
@@ -494,25 +463,27 @@ pub fn Notebook.gather<Page: Copy>(
   note: pure fn(edit Page, Performance),
 ) -> List<Page> {
   parts = parallel.map(@chapters, part => {
-    var page = copy blank, first: Time? = none, last = 0
+    var page = copy blank, start: Time? = none, end: Time? = none
     part.each_phrase(performance => {
-      first = first else performance.strikes[0].time
-      last = performance.strikes[performance.strikes.size - 1].time
+      start = start else performance.strikes[0].time
+      end = performance.strikes[performance.strikes.size - 1].time
       note(edit page, performance)
     })
 
-    (page, first, last)
+    (page, start, end)
   })
 
-  var pages = List<Page>(), latest = -1
-  for (page, first, last) in take parts {
-    if first is some(start) {
-      if start <= latest { fail Damaged {} }
-      latest = last
-    }
-
+  var pages = List<Page>(), earlier_end: Time? = none
+  for (page, start, end) in take parts {
+    check_order(earlier_end, start)
+    earlier_end = end else earlier_end
     pages.push(page)
   }
 
   pages
+}
+
+// A chapter has to start after the earlier ones end. A time is none where there are no strikes.
+fn check_order(earlier_end: Time?, start: Time?) {
+  if earlier_end is some(last) and start is some(first) and first <= last { fail Damaged {} }
 }

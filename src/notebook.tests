@@ -266,10 +266,10 @@ test "any changed byte, and any cut, is refused" {
   bytes = sample()
   flipped: u8 = each(1, 0x80, 0xff)
   for at in 0..bytes.size {
-    expect restore(bytes[..at]) is none
+    expect unpack(bytes[..at]) fails _
     var changed = copy bytes
     changed[at] ^= flipped
-    expect restore(changed) is none
+    expect unpack(changed) fails _
   }
 }
 
@@ -317,11 +317,12 @@ test "damage that has a right checksum can't cause a panic or disorder" (changes
   bytes.truncate(bytes.size - 4)
   for (at, byte) in changes { bytes[4 + Int(at) % (bytes.size - 4)] = byte }
   bytes.put_le32(crc.crc32(0, bytes))
-  if restore(bytes) is some(log) { expect log.strikes.map(strike => strike.time).is_sorted() }
+  whole: List<Strike>? = unpack(bytes).strikes catch _ { none }
+  if whole is some(back) { expect back.map(strike => strike.time).is_sorted() }
 
   // Going by phrases refuses just the same notebooks.
   by_phrases: List<Strike>? = gathered(bytes) catch _ { none }
-  expect by_phrases == restore(bytes)?.strikes
+  expect by_phrases == whole
 }
 
 // Restoring depends on every constant of the pulse, the habits and the codes. This is a simulated

@@ -121,6 +121,10 @@ spec fn all_decode(chapters: [Chapter]) -> Bool {
   every part in chapters { part.decodes() }
 }
 
+spec fn are_readable(chapters: [Chapter]) -> Bool {
+  every part in chapters { part.decodes() or part.is_readable() }
+}
+
 spec fn restores_coding(notebook: Notebook, logged: [Strike]) -> Bool {
   (restored, tolerance) = (strikes_of(notebook.chapters), notebook.precision.tolerance)
   are_sound(notebook.chapters)
@@ -129,9 +133,11 @@ spec fn restores_coding(notebook: Notebook, logged: [Strike]) -> Bool {
 }
 
 proof fn coding_is_restored(notebook: Notebook, logged: [Strike]) {
-  require notebook.is_coding_of(logged), all_decode(notebook.chapters)
-  claim restores_coding(notebook, logged)
+  require notebook.is_coding_of(logged)
+  claim are_readable(notebook.chapters)
+  claim if all_decode(notebook.chapters) { restores_coding(notebook, logged) }
 
+  if not all_decode(notebook.chapters) { return }
   first_chapters_are_restored(notebook, logged, notebook.chapters.size)
   rounding_keeps_promises(logged, strikes_of(notebook.chapters), notebook.precision.tolerance)
 }
@@ -221,9 +227,11 @@ proof fn extension_is_restored(
   added: [Strike],
   last_logged: LastLogged,
 ) {
-  require longer.extends(book, added, last_logged), all_decode(longer.chapters)
-  claim restores_addition(longer, book, added, last_logged)
+  require longer.extends(book, added, last_logged)
+  claim are_readable(longer.chapters)
+  claim if all_decode(longer.chapters) { restores_addition(longer, book, added, last_logged) }
 
+  if not all_decode(longer.chapters) { return }
   count = book.chapters.size
   later = Notebook { ..longer, chapters: longer.chapters[count..] }
   if longer.chapters[..count] == book.chapters {
