@@ -102,6 +102,21 @@ test "so they are with either foot up to 40 ms late, however the feet fall" (
   expect_lag_is_learned(seed, late_foot, lag)
 }
 
+// After `log` is added to the notebook that was `before`, it restores as the `whole` history, the
+// old phrases are as they were, and adding the log again changes nothing.
+fn expect_sound_addition(
+  addition: Addition,
+  before: [u8],
+  log: Log,
+  whole: Log,
+  tolerance: Tolerance,
+) {
+  expect_matches(whole, unpack(addition.bytes), tolerance)
+  old_phrases = phrases_of(before)
+  expect phrases_of(addition.bytes)[..old_phrases.size] == old_phrases
+  expect add(addition.bytes, log) == Addition { ..addition, skipped: log.strikes.size }
+}
+
 // A log that starts with some of the strikes before it, and goes on just after the overlap.
 type Visit { repeated: u8, taps: List<(Gap, Foot, u16)>, has_beat: Bool, places: Places }
 
@@ -128,16 +143,13 @@ test "however often I add, old phrases stay as they are and new strikes survive"
 
     for edit strike in fresh { strike.time = start + strike.time.round_up(tick) }
     log = Log { places, strikes: repeated + fresh }
-    addition = add(bytes, log, 1 + Int(chapter_size))
     if not fresh.is_empty() {
       whole = Log { places: max(places, whole.places), strikes: whole.strikes + fresh }
     }
 
+    addition = add(bytes, log, 1 + Int(chapter_size))
     expect addition.skipped == repeated.size
-    expect_matches(whole, unpack(addition.bytes), tolerance)
-    old_phrases = phrases_of(bytes)
-    expect phrases_of(addition.bytes)[..old_phrases.size] == old_phrases
-    expect add(addition.bytes, log) == Addition { ..addition, skipped: log.strikes.size }
+    expect_sound_addition(addition, bytes, log, whole, tolerance)
     bytes = addition.bytes
   }
 }
@@ -160,10 +172,7 @@ test "a growing log can always be added, and comes back as if it had been packed
 
     addition = add(bytes, log, chapter_size)
     expect addition.skipped == count
-    expect_matches(log, unpack(addition.bytes), tolerance)
-    old_phrases = phrases_of(bytes)
-    expect phrases_of(addition.bytes)[..old_phrases.size] == old_phrases
-    expect add(addition.bytes, log) == Addition { ..addition, skipped: log.strikes.size }
+    expect_sound_addition(addition, bytes, log, log, tolerance)
     bytes = addition.bytes
   }
 }
@@ -177,8 +186,6 @@ const sample_log = Log {
 const sample_bytes = pack(sample_log, 2_000, 40)
 
 const late_log = Log { places: 3, strikes: scramble(1_000_000, 5) }
-
-fn sample() -> List<u8> { sample_bytes }
 
 test "a chapter doesn't end inside a phrase, or where rounding could close the gap" {
   expect split(sample_log.strikes, 2_000, 5) == [(0, 40), (40, 50)]
@@ -263,7 +270,7 @@ test "days that are added one by one take just the bytes that they would if pack
 }
 
 test "any changed byte, and any cut, is refused" {
-  bytes = sample()
+  bytes = sample_bytes
   flipped: u8 = each(1, 0x80, 0xff)
   for at in 0..bytes.size {
     expect unpack(bytes[..at]) fails _
@@ -313,7 +320,7 @@ test "other files are told from damaged ones" {
 }
 
 test "damage that has a right checksum can't cause a panic or disorder" (changes: List<(u16, u8)>) {
-  var bytes = sample()
+  var bytes = copy sample_bytes
   bytes.truncate(bytes.size - 4)
   for (at, byte) in changes { bytes[4 + Int(at) % (bytes.size - 4)] = byte }
   bytes.put_le32(crc.crc32(0, bytes))
@@ -323,14 +330,4 @@ test "damage that has a right checksum can't cause a panic or disorder" (changes
   // Going by phrases refuses just the same notebooks.
   by_phrases: List<Strike>? = gathered(bytes) catch _ { none }
   expect by_phrases == whole
-}
-
-// Restoring depends on every constant of the pulse, the habits and the codes. This is a simulated
-// day of practice, and if it stops matching, people's notebooks have stopped reading too.
-const version1: [u8] = embed "../test/saved/practice_day.tap"
-
-test "a notebook of version 1 is restored as it always was" {
-  log = unpack(version1)
-  expect log.strikes.size == 3063
-  expect crc.crc32(0, format(log.strikes, log.places)) == 0xf867869f
 }

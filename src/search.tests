@@ -74,8 +74,8 @@ test "strikes that are all at once get a beat, however useless" {
   expect best_beat(List.filled(50, Strike { time: 7, foot: :left, strength: 1 })).spots.size == 50
 }
 
-// The search is the one part of packing that isn't proved to return, so it gets phrases of every
-// length, whose gaps are drawn from a few sizes so that they repeat as a dancer's do.
+// The search isn't proved to return, so it gets phrases of every length. Their gaps are drawn from
+// a few sizes, so that they repeat as a dancer's do.
 type Gap = Int where 0 <= it <= 1_500_000
 type PhraseSize = Int where 1 <= it <= 192
 type Spread = Int where 10_000 <= it <= 1 << 43
