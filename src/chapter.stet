@@ -9,7 +9,7 @@ import ./phrase_code { PhraseCode }
 import ./range_coder { Damaged, Decoder, Encoder, Span, spent_ranks_by_bits }
 import ./search { Dancer }
 import ./strength
-import ./strikes { Strike, Time, are_valid, are_whole_ticks, tick_of }
+import ./strikes { Strike, are_valid, are_whole_ticks, tick_of }
 import ./timeline { LastLogged, Precision }
 
 pub data Chapter { precision: Precision, strike_count: Size, bytes: List<u8> }

@@ -5,6 +5,7 @@ import streams
 import system
 import time
 import zone { Zone }
+import ./adding
 import ./calendar { Days }
 import ./chapter { Performance }
 import ./diary
@@ -128,18 +129,18 @@ fn pack(from: Path?, to: Path, tolerance: Tolerance) {
 // The log is read first, so that a slow pipe doesn't keep other runs waiting for their turn.
 fn add_log(from: Path?, to: Path) {
   claim if succeeds { io.update(to, _, _, _) returned _ }
-  claim before notebook.add(_, source, _) { read_log(from) returned source }
+  claim before adding.add(_, source, _) { read_log(from) returned source }
 
   log = read_log(from)
   var skipped = 0
   io.update(to, had => {
     // What's saved is the addition to the very bytes that it replaces.
     claim if succeeds {
-      any notebook.add(given, _, _) returned made { had == given and result == made.bytes }
+      any adding.add(given, _, _) returned made { had == given and result == made.bytes }
     }
 
     bytes = had else fail io.error(to, :missing)
-    addition = notebook.add(bytes, log) catch e { fail BadInput { message: "{e}" } }
+    addition = adding.add(bytes, log) catch e { fail BadInput { message: "{e}" } }
     skipped = addition.skipped
     addition.bytes
   })

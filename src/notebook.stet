@@ -15,23 +15,23 @@ import crc
 import cursor
 import leb128
 import parallel
-import ./chapter { Chapter, Performance, is_kept_and_rounded, is_rounding, keeps_join, may_go_on }
+import ./chapter { Chapter, Performance, is_rounding }
 import ./fidelity
-import ./overlap { Join, is_clear_of }
 import ./phrase
 import ./range_coder { Damaged }
+import ./self_check
 import ./strength
 import ./strikes {
   Log, Places, Strike, Time, are_valid, are_whole_ticks, is_valid, tick_of, time_limit,
 }
-import ./timeline { LastLogged, Precision, Tolerance }
+import ./timeline { Precision, Tolerance }
 
 const magic = "TAP"
 const uniform_version: u8 = 1
 const mixed_version: u8 = 2
 
 // Long enough that learning the dancer afresh costs very little.
-const usual_chapter_size = 1 << 18
+pub const usual_chapter_size = 1 << 18
 
 pub table Foreign | message: LogLine {
   not_a_notebook  | "this isn't a tap notebook"
@@ -75,7 +75,7 @@ pub fn pack(log: Log, tolerance: Tolerance, chapter_size: Size = usual_chapter_s
 
   bytes = encode(log, tolerance, chapter_size)
   proof packing_is_restored(bytes, log, tolerance)
-  is_sound = is_packing_of(bytes, log, tolerance)
+  is_sound = self_check.is_packing_of(bytes, log, tolerance)
 
   // No valid log fails the check. It stays, in case the machine or the toolchain is at fault.
   prove is_sound
@@ -94,176 +94,8 @@ pub proof fn packing_is_restored(bytes: [u8], log: Log, tolerance: Tolerance) {
   coding_is_restored(open(bytes), log.strikes)
 }
 
-// A notebook after an `add`, and how many of the log's strikes it already had.
-pub data Addition { bytes: List<u8>, skipped: Size }
-
-pub fn add(bytes: [u8], log: Log, chapter_size: Size = usual_chapter_size) -> Addition {
-  require is_well_formed(log), chapter_size >= 1
-
-  // It only adds to a notebook that restores, and skips the longest run that it may.
-  claim if succeeds {
-    (was, tolerance) = (unpack(bytes), open(bytes).precision.tolerance)
-    overlap.may_skip(was, log, tolerance, result.skipped) and every count: Size {
-      if overlap.may_skip(was, log, tolerance, count) { count <= result.skipped }
-    }
-  }
-
-  claim if succeeds and result.skipped == log.strikes.size { result.bytes == bytes }
-
-  // The old strikes and phrases stay just as they were, and all the rest of the log follows them.
-  claim if succeeds and result.skipped < log.strikes.size {
-    (book, grown) = (open(bytes), open(result.bytes))
-    (was, now) = (unpack(bytes), unpack(result.bytes))
-    (skipped, added) = (log.strikes[..result.skipped], log.strikes[result.skipped..])
-    tolerance = book.precision.tolerance
-    last_logged = overlap.last_logged_of(was.strikes, skipped, added, tolerance)
-    grown.precision.tolerance == tolerance
-      and now.places == max(was.places, log.places)
-      and is_kept_and_rounded(now.strikes, was.strikes, added, tolerance)
-      and keeps_join(now.strikes, was.strikes, added, last_logged)
-      and grown.extends(book, added, last_logged)
-  }
-
-  // It takes any notebook that restores, and any log whose overlap matches it.
-  claim every count: Size {
-    if open(bytes) returns book
-        and book.decode() returns was
-        and overlap.has_size(was.strikes, log.strikes, book.precision.tolerance, count)
-        and overlap.are_last(was.strikes, log.strikes[..count], book.precision.tolerance) {
-      succeeds
-    }
-  }
-
-  book = open(bytes)
-  stored = book.decode()
-  join = overlap.find_join(stored, log, book.precision.tolerance)
-  (skipped, added) = (join.skipped, log.strikes[join.skipped..])
-  if added.is_empty() { return Addition { bytes, skipped } }
-
-  precision = Precision { ..book.precision, places: max(book.precision.places, log.places) }
-  longer = book.extended(added, join, precision, chapter_size) else fail overlap.Mismatch {
-    end: stored.strikes[stored.strikes.size - 1].time,
-    places: stored.places,
-  }
-
-  proof extension_is_restored(longer, book, added, join.last_logged)
-
-  // As in `pack`, this only guards against the machine or the toolchain.
-  grown = longer.to_bytes()
-  is_sound = is_extension(grown, book, stored.strikes, log.strikes, skipped) catch _ { false }
-  if not is_sound { panic("a grown notebook doesn't match its log") }
-  Addition { bytes: grown, skipped }
-}
-
-// However often I add, a notebook keeps `pack`'s promises to all of my logs together. `pack` claims
-// the first of these conditions, and `add` the others, as long as a log's last skipped strike has
-// the time that it had before.
-pub proof fn adding_keeps_promises(
-  history: [Strike],
-  was: [Strike],
-  added: [Strike],
-  now: [Strike],
-  tolerance: Int,
-) {
-  require is_rounding(history, was, tolerance)
-  require is_kept_and_rounded(now, was, added, tolerance)
-  require is_clear_of(was, added, tolerance)
-    or (history.last() is some(last) and keeps_join(now, was, added, last.time))
-  claim is_rounding(history + added, now, tolerance)
-  claim fidelity.keeps_promises(history + added, now, tolerance)
-
-  rounding_keeps_promises(history + added, now, tolerance)
-}
-
-// It's none if the join is mid-session, and the last chapter can't take the first of the strikes.
-fn Notebook.extended(
-  self,
-  added: [Strike],
-  join: Join,
-  precision: Precision,
-  chapter_size: Size,
-) -> Notebook? {
-  proved require not added.is_empty(), are_valid(added, precision.places), are_sound(@chapters)
-  proved require precision.tolerance == @precision.tolerance, precision.places >= @precision.places
-  proved require may_go_on(strikes_of(@chapters), join.last_logged, added, precision)
-  proved require join.is_mid_session
-    == (not is_clear_of(strikes_of(@chapters), added, precision.tolerance))
-  claim join.is_mid_session or result is not none
-  claim if result is some(longer) {
-    longer.precision == precision and longer.extends(self, added, join.last_logged)
-  }
-
-  if @chapters.last() is some(last) and last.precision == precision {
-    earlier = @chapters[..@chapters.size - 1]
-    proof one_more_is_sound(earlier, last)
-    taken = share_of(last, added, join, chapter_size)
-
-    // A chapter knows nothing of those before it, and another program may have left this one empty.
-    last_logged = if last.strike_count == 0 { none } else { join.last_logged }
-    if taken > 0 and last.extended(added[..taken], last_logged) is some(longer) {
-      later = encode_chapters(added[taken..], precision, chapter_size)
-      return Notebook { precision, chapters: earlier + [longer] + later }
-    }
-  }
-
-  // In a new chapter, rounding could put these strikes on or before the last one.
-  if join.is_mid_session { return none }
-  Notebook { precision, chapters: @chapters + encode_chapters(added, precision, chapter_size) }
-}
-
-// How many of the added strikes go in the last chapter.
-fn share_of(last: Chapter, added: [Strike], join: Join, chapter_size: Size) -> Size {
-  room = max(chapter_size - last.strike_count, 0)
-
-  // All do if they fit. Learning the dancer afresh each day would take about a twentieth more room.
-  if not join.is_mid_session {
-    return if added.size <= room { added.size } else { 0 }
-  }
-
-  // Mid-session, they have to go beside the last strike. So even a full chapter takes them, as far
-  // as the first place where it may end.
-  if last.strike_count == 0 { return 0 }
-  (_, end) = split(added, last.precision.tolerance, room)[0]
-  end
-}
-
-// To save time, it restores from the old last chapter on, and only compares those before it.
-fn is_extension(
-  bytes: [u8],
-  book: Notebook,
-  stored: [Strike],
-  logged: [Strike],
-  skipped: Size,
-) -> Bool {
-  grown = open(bytes)
-  kept = book.chapters.first_items(max(book.chapters.size - 1, 0))
-  if grown.chapters.first_items(kept.size) != kept { return false }
-
-  before = stored.last_items(book.chapters.last()?.strike_count else 0)
-  back = Notebook { ..grown, chapters: grown.chapters[kept.size..] }.decode().strikes
-
-  // The last skipped strike is compared too, so that the join is checked.
-  common = Int(skipped > 0 and before.size > 0)
-  back.first_items(before.size) == before
-    and fidelity.is_faithful(
-      logged[skipped - common..],
-      back[before.size - common..],
-      book.precision.tolerance,
-    )
-}
-
-fn is_packing_of(bytes: [u8], log: Log, tolerance: Tolerance) -> Bool {
-  claim result
-    == (unpack(bytes) returns back
-      and back.places == log.places
-      and fidelity.keeps_promises(log.strikes, back.strikes, tolerance))
-
-  back = unpack(bytes) catch _ { return false }
-  back.places == log.places and fidelity.is_faithful(log.strikes, back.strikes, tolerance)
-}
-
 // Whether reading a log's lines could have given this.
-fn is_well_formed(log: Log) -> Bool {
+pub fn is_well_formed(log: Log) -> Bool {
   claim if result { is_valid(log) }
 
   tick = tick_of(log.places)
@@ -284,7 +116,11 @@ fn encode(log: Log, tolerance: Tolerance, chapter_size: Size) -> List<u8> {
   Notebook { precision, chapters: encode_chapters(log.strikes, precision, chapter_size) }.to_bytes()
 }
 
-fn encode_chapters(logged: [Strike], precision: Precision, chapter_size: Size) -> List<Chapter> {
+pub fn encode_chapters(
+  logged: [Strike],
+  precision: Precision,
+  chapter_size: Size,
+) -> List<Chapter> {
   proved require are_valid(logged, precision.places)
   claim every part in result { part.precision == precision }
   claim Notebook { precision, chapters: result }.is_coding_of(logged)
@@ -295,7 +131,7 @@ fn encode_chapters(logged: [Strike], precision: Precision, chapter_size: Size) -
   chapters
 }
 
-fn Notebook.to_bytes(self) -> List<u8> {
+pub fn Notebook.to_bytes(self) -> List<u8> {
   claim result == @file()
 
   is_mixed = @is_mixed()
@@ -317,7 +153,7 @@ fn Notebook.to_bytes(self) -> List<u8> {
 
 // Returns where each chapter starts and ends. One ends only between phrases, and at a gap that
 // rounding can't close.
-fn split(strikes: [Strike], tolerance: Tolerance, chapter_size: Size) -> List<(Size, Size)> {
+pub fn split(strikes: [Strike], tolerance: Tolerance, chapter_size: Size) -> List<(Size, Size)> {
   claim are_parts(result, strikes, strikes.size, tolerance)
 
   var parts = List<(Size, Size)>(), start = 0, end = 0
@@ -428,7 +264,7 @@ fn decode_each(chapters: [Chapter]) -> List<List<Strike>> {
   parallel.map(chapters, part => part.decode())
 }
 
-fn Notebook.decode(self) -> Log {
+pub fn Notebook.decode(self) -> Log {
   claim succeeds == are_sound(@chapters)
   claim if succeeds {
     result.places == @precision.places

@@ -34,7 +34,7 @@ spec fn Notebook.file(self) -> [u8] {
 // ## The chapters
 
 // Whether rounding can't close the gap before this strike.
-spec fn may_cut(strikes: [Strike], at: Int, tolerance: Int) -> Bool {
+pub spec fn may_cut(strikes: [Strike], at: Int, tolerance: Int) -> Bool {
   not (0 < at < strikes.size) or strikes[at].time - strikes[at - 1].time > 2 * tolerance
 }
 
@@ -54,7 +54,7 @@ spec fn Notebook.start_of(self, at: Int) -> Int {
   if 1 <= at <= @chapters.size { @start_of(at - 1) + @chapters[at - 1].strike_count } else { 0 }
 }
 
-spec fn Notebook.is_coding_of(self, logged: [Strike]) -> Bool {
+pub spec fn Notebook.is_coding_of(self, logged: [Strike]) -> Bool {
   @start_of(@chapters.size) == logged.size and every at, part in @chapters {
     (start, end) = (@start_of(at), @start_of(at + 1))
     start < end <= logged.size
@@ -82,7 +82,9 @@ proof fn parts_are_chapters(notebook: Notebook, logged: [Strike], parts: [(Size,
 
 // ## Restoring
 
-spec fn strikes_of(chapters: [Chapter]) -> [Strike] { chapters.flat_map(part => part.strikes()) }
+pub spec fn strikes_of(chapters: [Chapter]) -> [Strike] {
+  chapters.flat_map(part => part.strikes())
+}
 
 spec fn comes_after(earlier: [Strike], later: [Strike]) -> Bool {
   earlier.is_empty() or later.is_empty() or earlier[earlier.size - 1].time < later[0].time
@@ -95,18 +97,18 @@ spec fn is_sound_at(chapters: [Chapter], at: Int) -> Bool {
 }
 
 // Whether every chapter restores, and they're in order.
-spec fn are_sound(chapters: [Chapter]) -> Bool {
+pub spec fn are_sound(chapters: [Chapter]) -> Bool {
   every at in 0..chapters.size { is_sound_at(chapters, at) }
 }
 
-proof fn one_more_is_sound(chapters: [Chapter], next: Chapter) {
+pub proof fn one_more_is_sound(chapters: [Chapter], next: Chapter) {
   claim are_sound(chapters + [next])
     == (are_sound(chapters)
       and next.decodes()
       and comes_after(strikes_of(chapters), next.strikes()))
 }
 
-proof fn chapters_join(earlier: [Chapter], later: [Chapter]) {
+pub proof fn chapters_join(earlier: [Chapter], later: [Chapter]) {
   require are_sound(earlier), are_sound(later), comes_after(strikes_of(earlier), strikes_of(later))
   decreases later.size
   claim are_sound(earlier + later)
@@ -117,11 +119,11 @@ proof fn chapters_join(earlier: [Chapter], later: [Chapter]) {
   }
 }
 
-spec fn all_decode(chapters: [Chapter]) -> Bool {
+pub spec fn all_decode(chapters: [Chapter]) -> Bool {
   every part in chapters { part.decodes() }
 }
 
-spec fn are_readable(chapters: [Chapter]) -> Bool {
+pub spec fn are_readable(chapters: [Chapter]) -> Bool {
   every part in chapters { part.decodes() or part.is_readable() }
 }
 
@@ -132,7 +134,7 @@ spec fn restores_coding(notebook: Notebook, logged: [Strike]) -> Bool {
     and fidelity.keeps_promises(logged, restored, tolerance)
 }
 
-proof fn coding_is_restored(notebook: Notebook, logged: [Strike]) {
+pub proof fn coding_is_restored(notebook: Notebook, logged: [Strike]) {
   require notebook.is_coding_of(logged)
   claim are_readable(notebook.chapters)
   claim if all_decode(notebook.chapters) { restores_coding(notebook, logged) }
@@ -162,7 +164,7 @@ proof fn first_chapters_are_restored(notebook: Notebook, logged: [Strike], count
   }
 }
 
-proof fn rounding_keeps_promises(logged: [Strike], restored: [Strike], tolerance: Int) {
+pub proof fn rounding_keeps_promises(logged: [Strike], restored: [Strike], tolerance: Int) {
   require is_rounding(logged, restored, tolerance)
   claim fidelity.keeps_promises(logged, restored, tolerance)
 
@@ -174,77 +176,5 @@ proof fn rounding_keeps_promises(logged: [Strike], restored: [Strike], tolerance
     }
   } by {
     strength.louder_is_never_softer(logged[soft].strength, logged[loud].strength)
-  }
-}
-
-// ## Adding
-
-// Whether it has all of the other's phrases, and then the cheapest that were found for these
-// strikes. The other's last chapter takes some of them, and new chapters have the rest.
-spec fn Notebook.extends(self, other: Notebook, added: [Strike], last_logged: LastLogged) -> Bool {
-  (count, tolerance) = (other.chapters.size, other.precision.tolerance)
-  stored = strikes_of(other.chapters)
-  if not (are_sound(other.chapters) and may_go_on(stored, last_logged, added, @precision)) {
-    return false
-  }
-
-  if @precision.tolerance != tolerance or @chapters.size < count { return false }
-
-  is_clear = is_clear_of(stored, added, tolerance)
-  later = Notebook { ..self, chapters: @chapters[count..] }
-  if @chapters[..count] == other.chapters { return is_clear and later.is_coding_of(added) }
-  if count == 0 { return false }
-  (longer, shorter) = (@chapters[count - 1], other.chapters[count - 1])
-  taken = longer.strike_count - shorter.strike_count
-  0 < taken <= added.size
-    and (if is_clear { taken == added.size } else { shorter.strike_count > 0 })
-    and may_cut(added, taken, tolerance)
-    and @chapters[..count - 1] == other.chapters[..count - 1]
-    and longer.continues(shorter, added[..taken], last_logged_in(shorter, last_logged))
-    and later.is_coding_of(added[taken..])
-}
-
-// When the last chapter's last strike was logged, given when the notebook's was.
-spec fn last_logged_in(last: Chapter, last_logged: LastLogged) -> LastLogged {
-  if last.strike_count == 0 { none } else { last_logged }
-}
-
-spec fn restores_addition(
-  longer: Notebook,
-  book: Notebook,
-  added: [Strike],
-  last_logged: LastLogged,
-) -> Bool {
-  (was, now) = (strikes_of(book.chapters), strikes_of(longer.chapters))
-  are_sound(longer.chapters)
-    and is_kept_and_rounded(now, was, added, book.precision.tolerance)
-    and keeps_join(now, was, added, last_logged)
-}
-
-proof fn extension_is_restored(
-  longer: Notebook,
-  book: Notebook,
-  added: [Strike],
-  last_logged: LastLogged,
-) {
-  require longer.extends(book, added, last_logged)
-  claim are_readable(longer.chapters)
-  claim if all_decode(longer.chapters) { restores_addition(longer, book, added, last_logged) }
-
-  if not all_decode(longer.chapters) { return }
-  count = book.chapters.size
-  later = Notebook { ..longer, chapters: longer.chapters[count..] }
-  if longer.chapters[..count] == book.chapters {
-    coding_is_restored(later, added)
-    chapters_join(book.chapters, later.chapters)
-  } else {
-    (earlier, last) = (book.chapters[..count - 1], book.chapters[count - 1])
-    grown = longer.chapters[count - 1]
-    taken = grown.strike_count - last.strike_count
-    chapter.continuation_is_restored(grown, last, added[..taken], last_logged_in(last, last_logged))
-    one_more_is_sound(earlier, last)
-    one_more_is_sound(earlier, grown)
-    coding_is_restored(later, added[taken..])
-    chapters_join(earlier + [grown], later.chapters)
   }
 }
