@@ -2,15 +2,16 @@
 part proofs/adding
 
 import ./chapter { Chapter, is_kept_and_rounded, is_rounding, keeps_join, may_go_on }
+import ./cutting { encode_chapters, is_coding_of, may_cut, split, usual_chapter_size }
 import ./fidelity
 import ./notebook {
-  Notebook, all_decode, are_readable, are_sound, chapters_join, coding_is_restored, encode_chapters,
-  is_well_formed, may_cut, one_more_is_sound, open, rounding_keeps_promises, split, strikes_of,
-  unpack, usual_chapter_size,
+  Notebook, all_decode, are_readable, are_sound, chapters_join, one_more_is_sound, open, strikes_of,
+  unpack,
 }
 import ./overlap { Join, is_clear_of }
+import ./packing { coding_is_restored, rounding_keeps_promises }
 import ./self_check
-import ./strikes { Log, Strike, are_valid }
+import ./strikes { Log, Strike, are_valid, is_well_formed }
 import ./timeline { LastLogged, Precision }
 
 // A notebook after an `add`, and how many of the log's strikes it already had.

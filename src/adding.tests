@@ -1,4 +1,4 @@
-import ./notebook { pack }
+import ./packing { pack }
 import ./practice { time_step }
 import ./samples {
   ChapterSize, Gap, expect_matches, late_log, log_of, phrases_of, sample_bytes, sample_with_jump,

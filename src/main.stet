@@ -11,6 +11,7 @@ import ./chapter { Performance }
 import ./diary
 import ./grid
 import ./notebook
+import ./packing
 import ./strikes { Log, Places, Strike }
 import ./timeline { Precision }
 
@@ -30,7 +31,7 @@ claim never uses Stdout except [io.with_stdout, cli.read, cli.report]
 // A new file is only ever a notebook of the log that was read, at the tolerance that was asked
 // for, and with at least one strike.
 claim before io.save_new(_, saved, _) {
-  any notebook.pack(log, tolerance, _) returned packed {
+  any packing.pack(log, tolerance, _) returned packed {
     packed == saved
       and not log.strikes.is_empty()
       and (any read_log(_) returned was_read { was_read == log })
@@ -114,13 +115,13 @@ fn save(path: Path, bytes: [u8]) {
 fn pack(from: Path?, to: Path, tolerance: Tolerance) {
   // People will delete their logs, so it never succeeds unless the file holds this log's notebook.
   claim if succeeds {
-    any notebook.pack(source, _, _) returned packed {
+    any packing.pack(source, _, _) returned packed {
       read_log(from) returned source and save(to, packed) returned _
     }
   }
 
   log = read_log(from)
-  bytes = notebook.pack(log, tolerance.micros())
+  bytes = packing.pack(log, tolerance.micros())
   save(to, bytes)
   count = log.strikes.size.with_noun("strike", "strikes")
   io.with_stdout(add => add("packed {count} into {bytes.size.with_commas()} bytes\n"))

@@ -96,7 +96,7 @@ test "joined logs pack as their strikes would, however each was saved" (exports:
     if log.strikes.is_empty() {
       expect result == no_strikes and read_file_bytes("book") is none
     } else {
-      expect result.stderr == "" and read_file_bytes("book") == notebook.pack(log, 0)
+      expect result.stderr == "" and read_file_bytes("book") == packing.pack(log, 0)
     }
   })
 }
@@ -131,7 +131,7 @@ test "wherever a log is cut, it's refused or packs just the strikes whose lines 
           expect result == if needs_newline { cut_short(at + 1) } else { no_strikes }
           expect read_file_bytes("book") is none
         } else {
-          expect result.exit_code == 0 and read_file_bytes("book") == notebook.pack(log, 0)
+          expect result.exit_code == 0 and read_file_bytes("book") == packing.pack(log, 0)
           remove_file("book")
         }
       }
@@ -503,7 +503,7 @@ test "only restore takes --local, and no command reads its lines" with scenarios
 fn damaged_notebooks() -> List<List<u8>> {
   days =
     [0, 1, 2].map(day => Strike { time: 86_400 * day * strikes.second, foot: :left, strength: 1 })
-  sound = notebook.pack(Log { strikes: days }, 0, chapter_size: 1)
+  sound = packing.pack(Log { strikes: days }, 0, chapter_size: 1)
 
   // There are seven bytes before the chapters, and each of these has its size in its second byte.
   second = 7 + 2 + sound[8]

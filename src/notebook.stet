@@ -15,23 +15,14 @@ import crc
 import cursor
 import leb128
 import parallel
-import ./chapter { Chapter, Performance, is_rounding }
-import ./fidelity
-import ./phrase
+import ./chapter { Chapter, Performance }
 import ./range_coder { Damaged }
-import ./self_check
-import ./strength
-import ./strikes {
-  Log, Places, Strike, Time, are_valid, are_whole_ticks, is_valid, tick_of, time_limit,
-}
+import ./strikes { Log, Places, Strike, Time, are_whole_ticks }
 import ./timeline { Precision, Tolerance }
 
 const magic = "TAP"
 const uniform_version: u8 = 1
 const mixed_version: u8 = 2
-
-// Long enough that learning the dancer afresh costs very little.
-pub const usual_chapter_size = 1 << 18
 
 pub table Foreign | message: LogLine {
   not_a_notebook  | "this isn't a tap notebook"
@@ -54,83 +45,6 @@ fn Notebook.is_mixed(self) -> Bool {
   @chapters.any(part => part.precision.places != @precision.places)
 }
 
-// Whether these bytes hold this log, with each phrase written in the cheapest way that was found.
-pub spec fn is_notebook_of(bytes: [u8], log: Log, tolerance: Tolerance) -> Bool {
-  any notebook: Notebook {
-    bytes == notebook.file()
-      and notebook.precision == Precision { places: log.places, tolerance }
-      and notebook.is_coding_of(log.strikes)
-  }
-}
-
-// People will delete their logs, so this restores what it has packed, and compares the two.
-pub fn pack(log: Log, tolerance: Tolerance, chapter_size: Size = usual_chapter_size) -> List<u8> {
-  require is_well_formed(log), chapter_size >= 1
-  proved require is_valid(log)
-  claim is_notebook_of(result, log, tolerance)
-  claim unpack(result) returns back
-    and back.places == log.places
-    and is_rounding(log.strikes, back.strikes, tolerance)
-    and fidelity.keeps_promises(log.strikes, back.strikes, tolerance)
-
-  bytes = encode(log, tolerance, chapter_size)
-  proof packing_is_restored(bytes, log, tolerance)
-  is_sound = self_check.is_packing_of(bytes, log, tolerance)
-
-  // No valid log fails the check. It stays, in case the machine or the toolchain is at fault.
-  prove is_sound
-  if not is_sound { panic("a new notebook doesn't match its log") }
-  bytes
-}
-
-// Every notebook that `pack` could make is restored, and keeps the promises to its log.
-pub proof fn packing_is_restored(bytes: [u8], log: Log, tolerance: Tolerance) {
-  require is_notebook_of(bytes, log, tolerance)
-  claim unpack(bytes) returns back
-    and back.places == log.places
-    and is_rounding(log.strikes, back.strikes, tolerance)
-    and fidelity.keeps_promises(log.strikes, back.strikes, tolerance)
-
-  coding_is_restored(open(bytes), log.strikes)
-}
-
-// Whether reading a log's lines could have given this.
-pub fn is_well_formed(log: Log) -> Bool {
-  claim if result { is_valid(log) }
-
-  tick = tick_of(log.places)
-  var last = 0
-  for strike in log.strikes {
-    if strike.time < last or strike.time >= time_limit or strike.time % tick != 0 { return false }
-    last = strike.time
-  }
-
-  true
-}
-
-fn encode(log: Log, tolerance: Tolerance, chapter_size: Size) -> List<u8> {
-  proved require is_valid(log)
-  claim is_notebook_of(result, log, tolerance)
-
-  precision = Precision { places: log.places, tolerance }
-  Notebook { precision, chapters: encode_chapters(log.strikes, precision, chapter_size) }.to_bytes()
-}
-
-pub fn encode_chapters(
-  logged: [Strike],
-  precision: Precision,
-  chapter_size: Size,
-) -> List<Chapter> {
-  proved require are_valid(logged, precision.places)
-  claim every part in result { part.precision == precision }
-  claim Notebook { precision, chapters: result }.is_coding_of(logged)
-
-  parts = split(logged, precision.tolerance, chapter_size)
-  chapters = parallel.map(parts, ((start, end)) => chapter.encode(logged[start..end], precision))
-  proof parts_are_chapters(Notebook { precision, chapters }, logged, parts)
-  chapters
-}
-
 pub fn Notebook.to_bytes(self) -> List<u8> {
   claim result == @file()
 
@@ -149,28 +63,6 @@ pub fn Notebook.to_bytes(self) -> List<u8> {
 
   out.put_le32(crc.crc32(0, out))
   out
-}
-
-// Returns where each chapter starts and ends. One ends only between phrases, and at a gap that
-// rounding can't close.
-pub fn split(strikes: [Strike], tolerance: Tolerance, chapter_size: Size) -> List<(Size, Size)> {
-  claim are_parts(result, strikes, strikes.size, tolerance)
-
-  var parts = List<(Size, Size)>(), start = 0, end = 0
-  while end < strikes.size {
-    invariant 0 <= start <= end <= strikes.size, end < strikes.size or start == end
-    invariant are_parts(parts, strikes, start, tolerance), may_cut(strikes, start, tolerance)
-
-    end += phrase.first_size(strikes[end..])
-    if end == strikes.size
-        or (end - start >= chapter_size
-          and strikes[end].time - strikes[end - 1].time > 2 * tolerance) {
-      parts.push((start, end))
-      start = end
-    }
-  }
-
-  parts
 }
 
 spec fn has_right_checksum(bytes: [u8]) -> Bool {

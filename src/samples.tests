@@ -1,6 +1,7 @@
 // Logs and notebooks for the tests of packing, adding and restoring, and ways to look at them.
 import ./beat { Beat }
-import ./notebook { open, pack }
+import ./notebook { open }
+import ./packing { pack }
 import ./practice { scramble, time_step }
 import ./strikes { Foot, Log, Places, Strike, tick_of }
 import ./timeline { Tolerance }

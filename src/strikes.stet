@@ -66,6 +66,20 @@ pub spec fn are_valid(strikes: [Strike], places: Places) -> Bool {
 
 pub spec fn is_valid(log: Log) -> Bool { are_valid(log.strikes, log.places) }
 
+// Whether reading a log's lines could have given this.
+pub fn is_well_formed(log: Log) -> Bool {
+  claim if result { is_valid(log) }
+
+  tick = tick_of(log.places)
+  var last = 0
+  for strike in log.strikes {
+    if strike.time < last or strike.time >= time_limit or strike.time % tick != 0 { return false }
+    last = strike.time
+  }
+
+  true
+}
+
 // What a decimal number of seconds stands for, in microseconds, and how many decimals it has.
 spec fn time_in(field: [u8]) -> (Int, Int)? {
   (whole, decimals) = field.cut('.')

@@ -13,7 +13,7 @@ spec fn extends(grown: Notebook, book: Notebook, added: [Strike], last_logged: L
 
   is_clear = is_clear_of(stored, added, tolerance)
   later = Notebook { ..grown, chapters: grown.chapters[count..] }
-  if grown.chapters[..count] == book.chapters { return is_clear and later.is_coding_of(added) }
+  if grown.chapters[..count] == book.chapters { return is_clear and is_coding_of(later, added) }
   if count == 0 { return false }
   (longer, shorter) = (grown.chapters[count - 1], book.chapters[count - 1])
   taken = longer.strike_count - shorter.strike_count
@@ -22,7 +22,7 @@ spec fn extends(grown: Notebook, book: Notebook, added: [Strike], last_logged: L
     and may_cut(added, taken, tolerance)
     and grown.chapters[..count - 1] == book.chapters[..count - 1]
     and longer.continues(shorter, added[..taken], last_logged_in(shorter, last_logged))
-    and later.is_coding_of(added[taken..])
+    and is_coding_of(later, added[taken..])
 }
 
 // When the last chapter's last strike was logged, given when the notebook's was.
