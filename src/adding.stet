@@ -4,13 +4,13 @@ part proofs/adding
 import ./chapter { Chapter, is_kept_and_rounded, is_rounding, keeps_join, may_go_on }
 import ./cutting { encode_chapters, is_coding_of, may_cut, split, usual_chapter_size }
 import ./fidelity
-import ./notebook {
-  Notebook, all_decode, are_readable, are_sound, chapters_join, one_more_is_sound, open, strikes_of,
-  unpack,
-}
+import ./notebook { Notebook, open }
 import ./overlap { Join, is_clear_of }
 import ./packing { coding_is_restored, rounding_keeps_promises }
-import ./self_check
+import ./restoring {
+  all_decode, are_readable, are_sound, chapters_join, decode, one_more_is_sound, strikes_of, unpack,
+}
+import ./self_check { is_extension }
 import ./strikes { Log, Strike, are_valid, is_well_formed }
 import ./timeline { LastLogged, Precision }
 
@@ -47,7 +47,7 @@ pub fn add(bytes: [u8], log: Log, chapter_size: Size = usual_chapter_size) -> Ad
   // It takes any notebook that restores, and any log whose overlap matches it.
   claim every count: Size {
     if open(bytes) returns book
-        and book.decode() returns was
+        and decode(book) returns was
         and overlap.has_size(was.strikes, log.strikes, book.precision.tolerance, count)
         and overlap.are_last(was.strikes, log.strikes[..count], book.precision.tolerance) {
       succeeds
@@ -55,13 +55,14 @@ pub fn add(bytes: [u8], log: Log, chapter_size: Size = usual_chapter_size) -> Ad
   }
 
   book = open(bytes)
-  stored = book.decode()
+  stored = decode(book)
   join = overlap.find_join(stored, log, book.precision.tolerance)
   (skipped, added) = (join.skipped, log.strikes[join.skipped..])
   if added.is_empty() { return Addition { bytes, skipped } }
 
   precision = Precision { ..book.precision, places: max(book.precision.places, log.places) }
   longer = extended(book, added, join, precision, chapter_size) else {
+    // Only a mid-session join is refused here, so the notebook has a last strike.
     end = stored.strikes[stored.strikes.size - 1].time
     fail overlap.Mismatch { end, places: stored.places }
   }
@@ -70,10 +71,7 @@ pub fn add(bytes: [u8], log: Log, chapter_size: Size = usual_chapter_size) -> Ad
 
   // As in `pack`, this only guards against the machine or the toolchain.
   grown = longer.to_bytes()
-  is_sound = self_check.is_extension(grown, book, stored.strikes, log.strikes, skipped) catch _ {
-    false
-  }
-
+  is_sound = is_extension(grown, book, stored.strikes, log.strikes, skipped) catch _ { false }
   if not is_sound { panic("a grown notebook doesn't match its log") }
   Addition { bytes: grown, skipped }
 }

@@ -12,6 +12,7 @@ import ./diary
 import ./grid
 import ./notebook
 import ./packing
+import ./restoring
 import ./strikes { Log, Places, Strike }
 import ./timeline { Precision }
 
@@ -181,14 +182,14 @@ fn print_log(log: Log, studio: Zone?) {
 
 fn restore(from: Path?, studio: Zone?) {
   claim if succeeds {
-    any notebook.unpack(unpacked) returned log {
+    any restoring.unpack(unpacked) returned log {
       io.printed() == text_of(log.strikes, log.places, studio)
         and any io.Reader.read_all(_, _) returned input { input == unpacked }
     }
   }
 
   bytes = io.reader_or_stdin(from).read_all()
-  log = notebook.unpack(bytes) catch e { fail BadInput { message: "{e}" } }
+  log = restoring.unpack(bytes) catch e { fail BadInput { message: "{e}" } }
   print_log(log, studio)
 }
 
@@ -206,7 +207,7 @@ fn read_phrases<Page: Copy + Owned>(
 ) -> (Precision, List<Page>) {
   bytes = io.reader_or_stdin(from).read_all()
   book = notebook.open(bytes) catch e { fail BadInput { message: "{e}" } }
-  pages = book.gather(blank, note) catch e { fail BadInput { message: "{e}" } }
+  pages = restoring.gather(book, blank, note) catch e { fail BadInput { message: "{e}" } }
   (book.precision, pages)
 }
 

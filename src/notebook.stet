@@ -7,17 +7,14 @@
 //   a little-endian CRC-32 of all that
 //
 // Version 2 is only written if some chapter has fewer decimals than the notebook.
-//
-// Chapters are independent, so they're packed and restored on all cores.
 part proofs/notebook
 
 import crc
 import cursor
 import leb128
-import parallel
-import ./chapter { Chapter, Performance }
+import ./chapter { Chapter }
 import ./range_coder { Damaged }
-import ./strikes { Log, Places, Strike, Time, are_whole_ticks }
+import ./strikes { Places }
 import ./timeline { Precision, Tolerance }
 
 const magic = "TAP"
@@ -65,7 +62,7 @@ pub fn Notebook.to_bytes(self) -> List<u8> {
   out
 }
 
-spec fn has_right_checksum(bytes: [u8]) -> Bool {
+pub spec fn has_right_checksum(bytes: [u8]) -> Bool {
   end = bytes.size - 4
   end >= 0 and little_endian(bytes[end..]) == crc.crc32(0, bytes[..end])
 }
@@ -133,85 +130,4 @@ fn read_chapter(edit reader: cursor.Cursor, precision: Precision, is_mixed: Bool
     strike_count,
     bytes: reader.length_prefixed(),
   }
-}
-
-pub fn unpack(bytes: [u8]) -> Log {
-  claim if succeeds { result == open(bytes).decode() }
-  claim if succeeds { are_whole_ticks(result.strikes, result.places) }
-  claim if succeeds { has_right_checksum(bytes) }
-
-  open(bytes).decode()
-}
-
-fn decode_each(chapters: [Chapter]) -> List<List<Strike>> {
-  claim if are_readable(chapters) { succeeds }
-  claim if succeeds {
-    result.size == chapters.size and every at, part in chapters {
-      part.decodes()
-        and result[at] == part.strikes()
-        and are_whole_ticks(result[at], part.precision.places)
-    }
-  }
-
-  parallel.map(chapters, part => part.decode())
-}
-
-pub fn Notebook.decode(self) -> Log {
-  claim succeeds == are_sound(@chapters)
-  claim if succeeds {
-    result.places == @precision.places
-      and result.strikes == strikes_of(@chapters)
-      and are_whole_ticks(result.strikes, result.places)
-  }
-
-  claim if are_readable(@chapters) { all_decode(@chapters) }
-
-  parts = decode_each(@chapters)
-  var log = Log { places: @precision.places }
-  log.strikes.reserve(parts.sum(part => part.size))
-  for at, part in take parts {
-    invariant log.strikes == strikes_of(@chapters[..at])
-    invariant every done in 0..at { is_sound_at(@chapters, done) }
-    invariant are_whole_ticks(log.strikes, @precision.places)
-
-    prove is_sound_at(@chapters, at) == comes_after(log.strikes, part)
-    proof strikes.more_places(part, @chapters[at].precision.places, @precision.places)
-    check_order(log.strikes.last()?.time, part.first()?.time)
-    log.strikes.extend(part)
-  }
-
-  log
-}
-
-// Passes each phrase to `note`, with a page for its chapter that starts out `blank`, and returns
-// the pages. It reads all of the notebook, so it refuses whatever `unpack` would.
-pub fn Notebook.gather<Page: Copy>(
-  self,
-  blank: Page,
-  note: pure fn(edit Page, Performance),
-) -> List<Page> {
-  parts = parallel.map(@chapters, part => {
-    var page = copy blank, start: Time? = none, end: Time? = none
-    part.each_phrase(performance => {
-      start = start else performance.strikes[0].time
-      end = performance.strikes[performance.strikes.size - 1].time
-      note(edit page, performance)
-    })
-
-    (page, start, end)
-  })
-
-  var pages = List<Page>(), earlier_end: Time? = none
-  for (page, start, end) in take parts {
-    check_order(earlier_end, start)
-    earlier_end = end else earlier_end
-    pages.push(page)
-  }
-
-  pages
-}
-
-// A chapter has to start after the earlier ones end. A time is none where there are no strikes.
-fn check_order(earlier_end: Time?, start: Time?) {
-  if earlier_end is some(last) and start is some(first) and first <= last { fail Damaged {} }
 }

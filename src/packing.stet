@@ -4,8 +4,9 @@ part proofs/packing
 import ./chapter { is_rounding }
 import ./cutting { encode_chapters, is_coding_of, start_of, usual_chapter_size }
 import ./fidelity
-import ./notebook { Notebook, all_decode, are_readable, are_sound, open, strikes_of, unpack }
-import ./self_check
+import ./notebook { Notebook, open }
+import ./restoring { all_decode, are_readable, are_sound, strikes_of, unpack }
+import ./self_check { is_packing_of }
 import ./strength
 import ./strikes { Log, Strike, is_valid, is_well_formed }
 import ./timeline { Precision, Tolerance }
@@ -30,7 +31,7 @@ pub fn pack(log: Log, tolerance: Tolerance, chapter_size: Size = usual_chapter_s
 
   bytes = encode(log, tolerance, chapter_size)
   proof packing_is_restored(bytes, log, tolerance)
-  is_sound = self_check.is_packing_of(bytes, log, tolerance)
+  is_sound = is_packing_of(bytes, log, tolerance)
 
   // No valid log fails the check. It stays, in case the machine or the toolchain is at fault.
   prove is_sound

@@ -3,6 +3,7 @@ import ./beat { Beat }
 import ./notebook { open }
 import ./packing { pack }
 import ./practice { scramble, time_step }
+import ./restoring { gather }
 import ./strikes { Foot, Log, Places, Strike, tick_of }
 import ./timeline { Tolerance }
 
@@ -60,7 +61,7 @@ pub fn expect_matches(log: Log, back: Log, tolerance: Tolerance) {
 
 // All that a grid is drawn from.
 pub fn phrases_of(bytes: [u8]) -> List<(List<Strike>, Beat?, Int?)> {
-  pages = open(bytes).gather(List<(List<Strike>, Beat?, Int?)>(), (edit page, next) => {
+  pages = gather(open(bytes), List<(List<Strike>, Beat?, Int?)>(), (edit page, next) => {
     page.push((next.strikes, next.beat, next.closing_period))
   })
 

@@ -2,7 +2,8 @@
 // compare the two. No proof relies on these checks, which guard against a faulty machine or
 // toolchain.
 import ./fidelity
-import ./notebook { Notebook, open, unpack }
+import ./notebook { Notebook, open }
+import ./restoring { decode, unpack }
 import ./strikes { Log, Strike }
 import ./timeline { Tolerance }
 
@@ -29,7 +30,7 @@ pub fn is_extension(
   if grown.chapters.first_items(kept.size) != kept { return false }
 
   before = stored.last_items(book.chapters.last()?.strike_count else 0)
-  back = Notebook { ..grown, chapters: grown.chapters[kept.size..] }.decode().strikes
+  back = decode(Notebook { ..grown, chapters: grown.chapters[kept.size..] }).strikes
 
   // The last skipped strike is compared too, so that the join is checked.
   common = Int(skipped > 0 and before.size > 0)
