@@ -1,9 +1,11 @@
 // Searches for the beat descriptions that are likeliest to be cheap. Nothing here affects whether
 // a phrase is restored correctly, and the caller finds out what each description really costs.
 import ./beat {
-  Beat, Cycle, Drift, Spot, Tempo, figures_of, max_cycle, nearest_tempo, period_of, whole_beat,
+  Beat, Cycle, Drift, Spot, Tempo, figures_of, max_cycle, nearest_tempo, period_of, tempo_count,
+  whole_beat,
 }
-import ./habits { Habits, side }
+import ./habits { Habits }
+import ./late_foot { lean_in, without_lean }
 import ./pulse { Pulse }
 import ./strength
 import ./strikes { Strike }
@@ -25,10 +27,18 @@ const margin = F32(10)
 // one of up to this many microseconds, or the next swing could be taken for straight eighths.
 const doubtful_lean = 7_500
 
-// A lean that hasn't been learned is only tried if this many pairs of strikes can show it, and it's
-// over this many microseconds.
-const fewest_lags = 6
+// A lean that hasn't been learned is only tried if it's over this many microseconds.
 const harmless_lean = 2_500
+
+// The distances between strikes are counted in bins of this many microseconds. There are bins up to
+// and including the slowest beat's, one for a dancer who drags it, and two more for that one's
+// height.
+const bin_width = 16_384
+const slowest_period = 1_510_000
+const bin_count = slowest_period / bin_width + 4
+
+// An array's size can't come from a call, so this ties the bins to the tempos.
+expect period_of(tempo_count - 1) <= slowest_period
 
 // What's known of the dancer. `spread` is how far strikes usually are from the beat, in
 // microseconds.
@@ -36,110 +46,71 @@ pub data Dancer { habits: Habits, spread: Int, last_tempo: Tempo }
 
 type Trial { guess: Guess, price: F32, spots: List<Spot> }
 
+// What all of a phrase's guesses are tried and priced with.
+type Search { transcriber: Transcriber, accents: List<F32>, last_tempo: Tempo }
+
+// The best guesses at how a phrase opens, once this lean is taken out of it.
+type Opening { lean: Int, finalists: List<Trial> }
+
+fn Opening.price(self) -> F32 { @finalists[0].price }
+
 pub fn find_beats(logged: [Strike], dancer: Dancer) -> List<Beat> {
   if logged.size < fewest_strikes { return [] }
-  transcriber = Transcriber.new(dancer.habits, dancer.spread)
-  accents = accents_of(logged)
+  search = Search {
+    transcriber: Transcriber.new(dancer.habits, dancer.spread),
+    accents: accents_of(logged),
+    last_tempo: dancer.last_tempo,
+  }
 
-  Opening { strikes, finalists, .. } = best_opening(transcriber, logged, accents, dancer)
+  Opening { lean, finalists } = search.best_opening(logged, dancer.habits.lean(:left))
+  strikes = without_lean(logged, lean)
   var guesses = finalists.map(trial => (trial.guess, Drift.loose))
   guesses.push((finalists[0].guess, :drifting))
-  best_trials(transcriber, strikes, accents, guesses, dancer.last_tempo, result_count)
+  search.best_trials(strikes, guesses, result_count)
     .map(trial => polish(strikes, trial.guess, trial.spots, dancer.habits))
 }
 
-// A phrase with some lean taken out, and the best guesses at how it opens.
-type Opening { lean: Int, strikes: List<Strike>, finalists: List<Trial> }
-
-// Tries the phrase with the lean that has been learned, with none, and with the one that it shows.
-fn best_opening(
-  transcriber: Transcriber,
-  logged: [Strike],
-  accents: [F32],
-  dancer: Dancer,
-) -> Opening {
-  learned = dancer.habits.lean(:left)
-  var best = Opening.new(transcriber, logged, accents, dancer.last_tempo, 0)
+// Tries the phrase with no lean, with the one that has been learned, and with the one that it
+// shows.
+fn Search.best_opening(self, logged: [Strike], learned: Int) -> Opening {
+  var best = @opening(logged, 0)
   if learned.abs() > doubtful_lean {
-    rival = Opening.new(transcriber, logged, accents, dancer.last_tempo, learned)
+    rival = @opening(logged, learned)
 
     // This is the one that the strikes will be predicted with, so it's given a start.
     if rival.price() < best.price() + margin { best = rival }
   }
 
   // A lean is learned slowly, and hardly at all from beats that take it for a rhythm.
-  unlearned = lean_in(best.strikes, best.finalists[0].guess.period)
+  unlearned = lean_in(without_lean(logged, best.lean), best.finalists[0].guess.period)
   if unlearned.abs() > harmless_lean {
-    rival = Opening.new(transcriber, logged, accents, dancer.last_tempo, best.lean + unlearned)
+    rival = @opening(logged, best.lean + unlearned)
     if rival.price() < best.price() { best = rival }
   }
 
   best
 }
 
-fn Opening.new(
-  transcriber: Transcriber,
-  logged: [Strike],
-  accents: [F32],
-  last_tempo: Tempo,
-  lean: Int,
-) -> Opening {
-  strikes = without_lean(logged, lean)
-  first = strikes.first_items(opening_size)
-  guesses = first_guesses(first, last_tempo).map(guess => (guess, Drift.loose))
-  finalists = best_trials(transcriber, first, accents, guesses, last_tempo, finalist_count)
-  Opening { lean, strikes, finalists }
-}
-
-fn Opening.price(self) -> F32 { @finalists[0].price }
-
-// Moves the left foot earlier by `lean`, and the right foot as much later. No strike is moved past
-// another, since their spots have to be in order.
-fn without_lean(strikes: [Strike], lean: Int) -> List<Strike> {
-  var time = 0
-  strikes.map(strike => {
-    time = max(time, strike.time - side(strike.foot) * lean)
-    Strike { ..strike, time }
-  })
-}
-
-// How far the left foot leans, going by strikes of different feet that are one beat apart. They
-// have the same place in their beats, so a swing can't be mistaken for a lean.
-fn lean_in(strikes: [Strike], period: Int) -> Int {
-  var lags = List<Int>(), next = 0
-  for from in strikes {
-    due = from.time + period
-    while next < strikes.size and strikes[next].time < due - period / 8 { next += 1 }
-    to = strikes.get(next) else break
-    if to.foot != from.foot and to.time <= due + period / 8 {
-      lags.push(side(to.foot) * (to.time - due))
-    }
-  }
-
-  if lags.size < fewest_lags { return 0 }
-
-  // Only as much is believed as three quarters of them show. Each foot has half of it.
-  lags.sort()
-  quarter = lags.size / 4
-  0.clamp(lags[quarter], lags[lags.size - 1 - quarter]) / 2
+fn Search.opening(self, logged: [Strike], lean: Int) -> Opening {
+  first = without_lean(logged.first_items(opening_size), lean)
+  guesses = first_guesses(first, @last_tempo).map(guess => (guess, Drift.loose))
+  Opening { lean, finalists: @best_trials(first, guesses, finalist_count) }
 }
 
 // Returns at most `count` different transcriptions, cheapest first.
-fn best_trials(
-  transcriber: Transcriber,
+fn Search.best_trials(
+  self,
   strikes: [Strike],
-  accents: [F32],
   guesses: [(Guess, Drift)],
-  last_tempo: Tempo,
   count: Size,
 ) -> List<Trial> {
   var best = List<Trial>()
   for (guess, drift) in guesses {
     budget = (best.first()?.price else F32.infinity()) + margin
-    found = transcriber.transcribe(strikes, guess, drift, budget - guess_price(guess, last_tempo))
-      else continue
-    spots = transcriber.spots(strikes, found)
-    price = found.price + guess_price(guess, last_tempo) + accent_price(spots, accents)
+    upfront = guess_price(guess, @last_tempo)
+    found = @transcriber.transcribe(strikes, guess, drift, budget - upfront) else continue
+    spots = @transcriber.spots(strikes, found)
+    price = found.price + upfront + accent_price(spots, @accents)
     if price > budget or best.any(trial => trial.spots == spots) { continue }
     best.insert(best.count(trial => trial.price <= price), Trial { guess, price, spots })
     best.truncate(count)
@@ -225,18 +196,12 @@ fn likely_periods(strikes: [Strike], last_period: Int) -> List<Int> {
   periods
 }
 
-const bin_width = 16_384
-
-// Enough for the slowest beat, of 1.5 s, and for the bins past it that its height is taken from.
-const bin_count = 96
-
 // Chooses the tempo, drift and cycle that suit these spots.
 fn polish(strikes: [Strike], guess: Guess, spots: [Spot], habits: Habits) -> Beat {
   positions = spots.map(spot => habits.position(spot.division, spot.slot))
   var best = (Int.max_value(), nearest_tempo(guess.period), Drift.steady)
   for drift in Drift.all {
-    // A beat that follows the dancer closely only needs the tempo at which the phrase opens.
-    size = min(strikes.size, 16 + 96 / drift.stretch)
+    size = min(strikes.size, fitted_count(drift))
     tempo = nearest_tempo(fitted_period(strikes[..size], spots, positions) else guess.period)
     miss = total_miss(strikes, spots, positions, period_of(tempo), drift)
     if miss < best.0 { best = (miss, tempo, drift) }
@@ -244,6 +209,11 @@ fn polish(strikes: [Strike], guess: Guess, spots: [Spot], habits: Habits) -> Bea
 
   Beat { tempo: best.1, drift: best.2, cycle: best_cycle(strikes, spots), spots }
 }
+
+// How many of a phrase's first strikes its tempo is fitted to. Any beat needs a bar or two of them,
+// to even out their jitter. The less a beat can stretch, the longer it's held to that tempo, so the
+// more it needs: 40 if it's steady, and from 19 down to 16 otherwise.
+fn fitted_count(drift: Drift) -> Int { 16 + 96 / drift.stretch }
 
 // The slope of the straight line that best fits the times, unless they're all on one spot.
 fn fitted_period(strikes: [Strike], spots: [Spot], positions: [Int]) -> Int? {

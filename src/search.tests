@@ -1,5 +1,5 @@
 import random
-import ./beat { Division, division_count, tempo_count }
+import ./beat { Division, division_count }
 import ./practice { time_step, time_step_spots }
 import ./strikes { Foot, time_limit }
 
