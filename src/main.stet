@@ -4,7 +4,7 @@ import io
 import streams
 import system
 import time
-import zone { Zone }
+import zone
 import ./adding
 import ./calendar { Days }
 import ./chapter { Performance }
@@ -13,7 +13,7 @@ import ./grid
 import ./notebook
 import ./packing
 import ./restoring
-import ./strikes { Log, Places, Strike }
+import ./strikes { Log, Places, Strike, TimeStyle }
 import ./timeline { Precision }
 
 // Only `add` changes a file, and only its notebook.
@@ -71,8 +71,12 @@ Options is cli.Cli { command as "COMMAND" }
 Pack is cli.Cli { tolerance as "-t --tolerance" }
 Dates is cli.Cli { from as "--from DATE", to as "--to DATE" }
 
-// The input was read, but it's wrong.
-type BadInput { message: Text }
+// The log was read, but it's wrong.
+type BadLog { message: Text }
+
+BadLog is Shown {
+  fn text(self) -> Text { @message }
+}
 
 // Logs that are joined end to end may each start with a byte-order mark, even an empty one.
 fn without_marks(line: [u8]) -> [u8] {
@@ -89,11 +93,11 @@ fn read_log(path: Path?) -> Log {
   while lines.next(() => input.next()) catch streams.LineTooLong(_) { panic("there's no limit") } {
     has_newline = lines.line_with_ending().ends_with("\n")
     log.add_line(without_marks(lines.line()), has_newline) catch e {
-      fail BadInput { message: "line {lines.number}: {e.message}" }
+      fail BadLog { message: "line {lines.number}: {e.message}" }
     }
   }
 
-  if log.strikes.is_empty() { fail BadInput { message: "the log has no strikes" } }
+  if log.strikes.is_empty() { fail BadLog { message: "the log has no strikes" } }
   log
 }
 
@@ -142,7 +146,7 @@ fn add_log(from: Path?, to: Path) {
     }
 
     bytes = had else fail io.error(to, :missing)
-    addition = adding.add(bytes, log) catch e { fail BadInput { message: "{e}" } }
+    addition = adding.add(bytes, log)
     skipped = addition.skipped
     addition.bytes
   })
@@ -157,47 +161,45 @@ fn print_pieces(pieces: [List<u8>]) {
   io.with_stdout(add => for piece in pieces { add(piece) })
 }
 
-spec fn text_of(some_strikes: [Strike], places: Places, studio: Zone?) -> [u8] {
-  strikes.header.bytes + ['\n'] + strikes.lines_of(some_strikes, places, studio)
+spec fn text_of(some_strikes: [Strike], places: Places, style: TimeStyle) -> [u8] {
+  strikes.header.bytes + ['\n'] + strikes.lines_of(some_strikes, places, style)
 }
 
 // Goes a batch at a time, so that the whole text is never in memory.
-fn print_log(log: Log, studio: Zone?) {
+fn print_log(log: Log, style: TimeStyle) {
   proved require strikes.are_whole_ticks(log.strikes, log.places)
-  claim if succeeds { io.printed() == text_of(log.strikes, log.places, studio) }
+  claim if succeeds { io.printed() == text_of(log.strikes, log.places, style) }
 
   print_pieces([concat([strikes.header, "\n"])])
   var at = 0
   while at < log.strikes.size {
     // No strike is skipped or repeated where two batches meet.
     invariant at <= log.strikes.size
-      and io.printed() == text_of(log.strikes[..at], log.places, studio)
+      and io.printed() == text_of(log.strikes[..at], log.places, style)
 
     end = min(at + (1 << 18), log.strikes.size)
-    print_pieces(strikes.format_in_pieces(log.strikes[at..end], log.places, studio))
-    proof strikes.lines_join(log.strikes, at, end, log.places, studio)
+    print_pieces(strikes.format_in_pieces(log.strikes[at..end], log.places, style))
+    proof strikes.lines_join(log.strikes, at, end, log.places, style)
     at = end
   }
 }
 
-fn restore(from: Path?, studio: Zone?) {
+fn restore_all(from: Path?, style: TimeStyle) {
   claim if succeeds {
     any restoring.unpack(unpacked) returned log {
-      io.printed() == text_of(log.strikes, log.places, studio)
+      io.printed() == text_of(log.strikes, log.places, style)
         and any io.Reader.read_all(_, _) returned input { input == unpacked }
     }
   }
 
   bytes = io.reader_or_stdin(from).read_all()
-  log = restoring.unpack(bytes) catch e { fail BadInput { message: "{e}" } }
-  print_log(log, studio)
+  log = restoring.unpack(bytes)
+  print_log(log, style)
 }
 
-fn local_zone() -> Zone {
-  zone.local(system.time_zone()) catch e { fail BadInput { message: "{e}" } }
+fn local_days(dates: Dates) -> Days {
+  Days { zone: zone.local(system.time_zone()), from: dates.from, to: dates.to }
 }
-
-fn local_days(dates: Dates) -> Days { Days { zone: local_zone(), from: dates.from, to: dates.to } }
 
 // Reads a notebook, and returns its precision and what `note` made of each chapter's phrases.
 fn read_phrases<Page: Copy + Owned>(
@@ -206,20 +208,39 @@ fn read_phrases<Page: Copy + Owned>(
   note: pure fn(edit Page, Performance),
 ) -> (Precision, List<Page>) {
   bytes = io.reader_or_stdin(from).read_all()
-  book = notebook.open(bytes) catch e { fail BadInput { message: "{e}" } }
-  pages = restoring.gather(book, blank, note) catch e { fail BadInput { message: "{e}" } }
+  book = notebook.open(bytes)
+  pages = restoring.gather(book, blank, note)
   (book.precision, pages)
 }
 
-fn restore_days(from: Path?, days: Days, studio: Zone?) {
+fn restore_days(from: Path?, days: Days, style: TimeStyle) {
   (precision, pages) = read_phrases(from, List<Strike>(), (edit page, performance) => {
     if days.start_of(performance.strikes) is not none { page.extend(performance.strikes) }
   })
 
   log = Log { places: precision.places, strikes: pages.join([]) }
+
+  // Printing would cut a time short if it had more decimals than the notebook. No restored time
+  // does, but that's only proved of `unpack`, and not of `gather`. So it's checked here.
   tick = strikes.tick_of(log.places)
-  if log.strikes.any(strike => strike.time % tick != 0) { panic("a restored time is whole ticks") }
-  print_log(log, studio)
+  if log.strikes.any(strike => strike.time % tick != 0) {
+    panic("a restored time has more decimals than its notebook")
+  }
+
+  print_log(log, style)
+}
+
+// Picking days means going phrase by phrase. Without them it takes the whole notebook at once,
+// which is the way that's proved.
+fn restore(from: Path?, dates: Dates, is_local: Bool) {
+  picks_days = dates.from is not none or dates.to is not none
+
+  // This needs no time zone, so a bad one doesn't stop it.
+  if not picks_days and not is_local { return restore_all(from, :unix_seconds) }
+
+  days = local_days(dates)
+  style: TimeStyle = if is_local { :local(days.zone) } else { :unix_seconds }
+  if picks_days { restore_days(from, days, style) } else { restore_all(from, style) }
 }
 
 fn print_grids(from: Path?, days: Days) {
@@ -246,12 +267,7 @@ fn run(command: Command) {
   match command {
     :pack(from, to, options) => pack(from.path(), to.path(), options.tolerance)
     :add(from, to) => add_log(from.path(), to.path())
-    :restore(from, Dates { from: none, to: none }, options) =>
-      restore(from.path(), if options.local { local_zone() } else { none })
-    :restore(from, dates, options) => {
-      days = local_days(dates)
-      restore_days(from.path(), days, if options.local { days.zone } else { none })
-    }
+    :restore(from, dates, options) => restore(from.path(), dates, options.local)
     :grid(from, dates) => print_grids(from.path(), local_days(dates))
     :days(from, dates) => print_days(from.path(), local_days(dates))
   }
@@ -268,8 +284,10 @@ fn main() -> u8 {
   options = cli.read<Options>("tapnote", prints_help: false) catch e { return report_usage(e) }
   run(options.command) catch e {
     return match e {
-      BadInput(bad) => io.report(1, "tapnote: {system.unquoted_line(bad.message)}")
       io.Error(error) => io.report(2, "tapnote: {error}")
+
+      // Anything else is wrong with a log, its overlap, a notebook or the time zone.
+      else => io.report(1, "tapnote: {system.unquoted_line("{e}")}")
     }
   }
 

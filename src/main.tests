@@ -4,6 +4,7 @@ import server/scenarios {
   CommandResult, check_all_or_nothing, check_concurrent, read_file, read_file_bytes, remove_file,
   run_command, write_file,
 }
+import zone { Zone }
 import ./strikes { Foot }
 
 const short_log = "time,foot,strength\n10.000,L,12\n10.251,R,100\n10.251,L,7\n10.253,R,992\n"

@@ -168,32 +168,35 @@ fn parse_foot(field: [u8]) -> Foot? {
 
 fn parse_strength(field: [u8]) -> u16? { u16.of(try field.parse_digits(10)) }
 
+// How times are printed. Local ones are as the studio's wall clock showed them.
+pub type TimeStyle = unix_seconds | local(Zone)
+
 spec fn decimals_text(time: Time, places: Places) -> [u8] {
   if places == 0 { return [] }
   ['.'] + signed_decimal((second + time % second) / tick_of(places))[1..]
 }
 
-spec fn time_text(time: Time, places: Places, studio: Zone?) -> [u8] {
-  local = studio else return signed_decimal(time / second) + decimals_text(time, places)
-  reading = wall_clock.reading_at(local, time / second)
+spec fn time_text(time: Time, places: Places, style: TimeStyle) -> [u8] {
+  :local(studio) = style else return signed_decimal(time / second) + decimals_text(time, places)
+  reading = wall_clock.reading_at(studio, time / second)
   wall_clock.text_of(reading, decimals_text(time, places))
 }
 
-spec fn line_of(strike: Strike, places: Places, studio: Zone?) -> [u8] {
-  time_text(strike.time, places, studio)
+spec fn line_of(strike: Strike, places: Places, style: TimeStyle) -> [u8] {
+  time_text(strike.time, places, style)
     + [',', strike.foot.letter, ',']
     + signed_decimal(strike.strength)
 }
 
-pub spec fn lines_of(strikes: [Strike], places: Places, studio: Zone?) -> [u8] {
-  strikes.flat_map(strike => line_of(strike, places, studio) + ['\n'])
+pub spec fn lines_of(strikes: [Strike], places: Places, style: TimeStyle) -> [u8] {
+  strikes.flat_map(strike => line_of(strike, places, style) + ['\n'])
 }
 
 // A printed line loses nothing, so two strikes that differ never print alike.
 pub proof fn line_is_exact(strike: Strike, places: Places) {
   require strike.time % tick_of(places) == 0
-  claim says(line_of(strike, places, none), strike, places)
-  claim not line_of(strike, places, none).has('\n')
+  claim says(line_of(strike, places, :unix_seconds), strike, places)
+  claim not line_of(strike, places, :unix_seconds).has('\n')
 
   time_text_is_exact(strike.time, places)
   number_reads_back(strike.strength, 0)
@@ -202,7 +205,7 @@ pub proof fn line_is_exact(strike: Strike, places: Places) {
 // Nor do two times on the wall clock, whatever its zone does.
 pub proof fn local_times_differ(a: Time, b: Time, places: Places, studio: Zone) {
   require a != b, a % tick_of(places) == 0, b % tick_of(places) == 0
-  claim time_text(a, places, studio) != time_text(b, places, studio)
+  claim time_text(a, places, :local(studio)) != time_text(b, places, :local(studio))
 
   spec first = wall_clock.reading_at(studio, a / second)
   spec other = wall_clock.reading_at(studio, b / second)
@@ -213,17 +216,16 @@ pub proof fn local_times_differ(a: Time, b: Time, places: Places, studio: Zone) 
   wall_clock.text_is_exact(first, decimals_text(a, places), other, decimals_text(b, places))
 }
 
-// Times are in Unix seconds, unless there's a zone for the studio's wall clock.
-pub fn format(strikes: [Strike], places: Places, studio: Zone? = none) -> List<u8> {
+pub fn format(strikes: [Strike], places: Places, style: TimeStyle = :unix_seconds) -> List<u8> {
   proved require are_whole_ticks(strikes, places)
-  claim result == lines_of(strikes, places, studio)
+  claim result == lines_of(strikes, places, style)
 
   var out = List<u8>()
   for at, strike in strikes {
-    invariant out == lines_of(strikes[..at], places, studio)
+    invariant out == lines_of(strikes[..at], places, style)
 
-    if studio is some(local) {
-      reading = wall_clock.reading_at(local, strike.time / second)
+    if style is :local(studio) {
+      reading = wall_clock.reading_at(studio, strike.time / second)
       wall_clock.put_wall(edit out, reading.wall)
       put_decimals(edit out, strike.time, places)
       wall_clock.put_offset(edit out, reading.offset)
@@ -240,7 +242,7 @@ pub fn format(strikes: [Strike], places: Places, studio: Zone? = none) -> List<u
 }
 
 pub fn put_unix_time(edit out: List<u8>, time: Time, places: Places) {
-  claim out == old out + time_text(time, places, none)
+  claim out == old out + time_text(time, places, :unix_seconds)
 
   out.extend_number(time / second, 10)
   put_decimals(edit out, time, places)
@@ -260,16 +262,16 @@ fn put_decimals(edit out: List<u8>, time: Time, places: Places) {
 const piece_size = 1 << 14
 
 // Formats strikes on all cores.
-pub fn format_in_pieces(strikes: [Strike], places: Places, studio: Zone?) -> List<List<u8>> {
+pub fn format_in_pieces(strikes: [Strike], places: Places, style: TimeStyle) -> List<List<u8>> {
   proved require are_whole_ticks(strikes, places)
-  claim result.flat_map(piece => piece) == lines_of(strikes, places, studio)
+  claim result.flat_map(piece => piece) == lines_of(strikes, places, style)
 
   parts = strikes.chunks(piece_size).list()
-  pieces = parallel.map(parts, part => format(part, places, studio))
+  pieces = parallel.map(parts, part => format(part, places, style))
   prove parts.flat_map(part => part) == strikes
   prove every count in 0..parts.size + 1 {
     pieces[..count].flat_map(piece => piece)
-      == lines_of(parts[..count].flat_map(part => part), places, studio)
+      == lines_of(parts[..count].flat_map(part => part), places, style)
   }
 
   pieces

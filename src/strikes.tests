@@ -41,7 +41,8 @@ fn zone_of(rule: Str) -> Zone { zone.parse_posix(rule) else panic("it's a good r
 
 // The time column of a strike at so many microseconds, on the wall clock of a zone.
 fn local_time(rule: Str, time: Time, places: Places = 0) -> Text {
-  line = format([Strike { time, foot: :left, strength: 7 }], places, zone_of(rule)).utf8_lossy()
+  line =
+    format([Strike { time, foot: :left, strength: 7 }], places, :local(zone_of(rule))).utf8_lossy()
   line.strip_suffix(",L,7\n") else panic("the foot and the strength follow the time")
 }
 

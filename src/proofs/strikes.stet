@@ -2,8 +2,8 @@ part of strikes
 
 proof fn time_text_is_exact(time: Time, places: Places) {
   require time % tick_of(places) == 0
-  claim time_in(time_text(time, places, none)) == (time, places)
-  claim every byte in time_text(time, places, none) { byte == '.' or '0' <= byte <= '9' }
+  claim time_in(time_text(time, places, :unix_seconds)) == (time, places)
+  claim every byte in time_text(time, places, :unix_seconds) { byte == '.' or '0' <= byte <= '9' }
 
   number_reads_back(time / second, 0)
   leading_one(time % second / tick_of(places), places)
@@ -30,10 +30,10 @@ proof fn leading_one(number: Int, width: Int) {
   if width > 0 { leading_one(number / 10, width - 1) }
 }
 
-pub proof fn lines_join(strikes: [Strike], at: Int, end: Int, places: Places, studio: Zone?) {
+pub proof fn lines_join(strikes: [Strike], at: Int, end: Int, places: Places, style: TimeStyle) {
   require 0 <= at <= end <= strikes.size
-  claim lines_of(strikes[..end], places, studio)
-    == lines_of(strikes[..at], places, studio) + lines_of(strikes[at..end], places, studio)
+  claim lines_of(strikes[..end], places, style)
+    == lines_of(strikes[..at], places, style) + lines_of(strikes[at..end], places, style)
 }
 
 pub proof fn more_places(strikes: [Strike], places: Places, more: Places) {
