@@ -13,6 +13,11 @@ fn with_tool(scene: fn()) {
   scenarios.run(main, autostart: false, files: [("log", short_log), ("other", "5,R,1\n")], scene)
 }
 
+fn expect_packs(arguments: Str, input: [u8] = []) {
+  result = run_command("pack {arguments}", input)
+  expect result.exit_code == 0 and result.stderr == ""
+}
+
 fn failure(exit_code: u8, message: Str) -> CommandResult {
   CommandResult { exit_code, stderr: "tapnote: {message}\n" }
 }
@@ -27,7 +32,7 @@ test "with no tolerance, the times come back exactly" with scenarios {
 // Times land on steps of 11 ms, apart from the last, which has to stay after the one before.
 test "the usual tolerance is 5 ms, and both commands read standard input" with scenarios {
   with_tool(() => {
-    expect run_command("pack - book", input: short_log).exit_code == 0
+    expect_packs("- book", input: short_log)
     expect run_command("restore -", input: read_file_bytes("book") else []).stdout
       == "time,foot,strength\n9.999,L,12\n10.252,R,100\n10.252,L,7\n10.253,R,992\n"
   })
@@ -38,7 +43,7 @@ test "times that differ only in their last decimal still print apart" with scena
   tolerance = each("0s", "5ms", "1s")
   with_tool(() => {
     log = "7,L,1\n7.{zeros}1,R,1\n7.{zeros}2,L,1\n"
-    expect run_command("pack - book -t {tolerance}", input: log).exit_code == 0
+    expect_packs("- book -t {tolerance}", input: log)
     times = run_command("restore book").stdout.lines()[1..].map(line => "{line.cut(',').0}")
     expect times.size == 3 and times[0] < times[1] < times[2]
     expect times.all(time => time.cut('.').1?.size == zeros.size + 1)
@@ -70,7 +75,7 @@ test "logs that each start with a byte-order mark can be joined" with scenarios 
   with_tool(() => {
     monday = "\u{feff}time,foot,strength\r\n1,L,1\r\n"
     tuesday = "\u{feff}time,foot,strength\r\n2,R,2\r\n"
-    expect run_command("pack - book", input: monday + tuesday).stderr == ""
+    expect_packs("- book", input: monday + tuesday)
     expect run_command("restore book").stdout == "time,foot,strength\n1,L,1\n2,R,2\n"
   })
 }
@@ -78,17 +83,35 @@ test "logs that each start with a byte-order mark can be joined" with scenarios 
 // A log as some program might have saved it. Each tap has the seconds since the one before.
 type Export { has_mark: Bool, has_header: Bool, has_crlf: Bool, taps: List<(u8, Foot, u16)> }
 
+fn Export.mark(self) -> Str {
+  if @has_mark { "\u{feff}" } else { "" }
+}
+
+fn Export.ending(self) -> Str {
+  if @has_crlf { "\r\n" } else { "\n" }
+}
+
+// Each line's text, with no mark or ending, and its strike. The taps go on from the time `start`.
+fn Export.lines(self, start: Int) -> List<(Text, Strike?)> {
+  var lines = List<(Text, Strike?)>(), time = start
+  if @has_header { lines.push(("time,foot,strength", none)) }
+  for (gap, foot, strength) in @taps {
+    time += Int(gap) * strikes.second
+    text = "{time / strikes.second},{Char(foot.letter)},{strength}"
+    lines.push((text, Strike { time, foot, strength }))
+  }
+
+  lines
+}
+
 test "joined logs pack as their strikes would, however each was saved" (exports: [Export; 3])
     with scenarios {
-  var joined = "", log = Log {}, seconds = 0
+  var joined = "", log = Log {}
   for export in exports {
-    ending = if export.has_crlf { "\r\n" } else { "\n" }
-    if export.has_mark { joined.add("\u{feff}") }
-    if export.has_header { joined.add("time,foot,strength{ending}") }
-    for (gap, foot, strength) in export.taps {
-      seconds += gap
-      joined.add("{seconds},{Char(foot.letter)},{strength}{ending}")
-      log.strikes.push(Strike { time: seconds * strikes.second, foot, strength })
+    joined.add(export.mark())
+    for (text, strike) in export.lines(log.strikes.last()?.time else 0) {
+      joined.add("{text}{export.ending()}")
+      if strike is some(whole) { log.strikes.push(whole) }
     }
   }
 
@@ -107,18 +130,10 @@ type ShortExport = Export where it.taps.size <= 3
 test "wherever a log is cut, it's refused or packs just the strikes whose lines are whole" (
   export: ShortExport,
 ) with scenarios {
-  ending = if export.has_crlf { "\r\n" } else { "\n" }
-  mark = if export.has_mark { "\u{feff}" } else { "" }
+  (mark, ending) = (export.mark(), export.ending())
 
-  // Each line's text, and its strike. A blank line and another header come after the strikes.
-  var lines = List<(Text, Strike?)>(), seconds = 0
-  if export.has_header { lines.push(("time,foot,strength", none)) }
-  for (gap, foot, strength) in export.taps {
-    seconds += gap
-    strike = Strike { time: seconds * strikes.second, foot, strength }
-    lines.push(("{seconds},{Char(foot.letter)},{strength}", strike))
-  }
-
+  // A blank line and another header come after the strikes.
+  var lines = export.lines(0)
   lines.append([("", none), ("time,foot,strength", none)])
   with_tool(() => {
     var earlier = "", log = Log {}
@@ -157,17 +172,18 @@ test "bad input is refused, and nothing is saved" with scenarios {
   })
 }
 
+fn line_at(ms: Int, foot_and_strength: Str) -> Text {
+  "{ms / 1000}.{(ms % 1000).zero_pad(3)},{foot_and_strength}\n"
+}
+
 // A phrase at 120 bpm, with the right foot on every beat and the left on every off-beat.
 fn swung_lines(start_seconds: Int, beat_count: Int, percent: Int) -> Text {
-  var text = ""
-  for at in 0..=2 * beat_count {
+  lines = List.filled_by(2 * beat_count + 1, at => {
     ms = 1000 * start_seconds + 500 * (at / 2) + 5 * percent * (at % 2)
-    text.add(
-      "{ms / 1000}.{(ms % 1000).zero_pad(3)},{if at % 2 == 0 { "R,500" } else { "L,200" }}\n"
-    )
-  }
+    line_at(ms, if at % 2 == 0 { "R,500" } else { "L,200" })
+  })
 
-  text
+  lines.join("")
 }
 
 test "each phrase's grid has the swing that it was danced with" with scenarios {
@@ -212,7 +228,7 @@ test "each phrase's grid has the swing that it was danced with" with scenarios {
 fn feels_printed(swings: [Int]) -> List<Text> {
   var log = ""
   for at, percent in swings { log.add(swung_lines(100 * at, 32, percent)) }
-  expect run_command("pack - book -t 0s", input: log).exit_code == 0
+  expect_packs("- book -t 0s", input: log)
   lines = run_command("grid book").stdout.lines()
   lines.filter_map(line => "{try line.cut_text("65 strikes, ").1}")
 }
@@ -249,7 +265,7 @@ test "a phrase that's stored at half tempo has four places in a beat, so no swin
 fn even_steps(per_minute: Int) -> Text {
   lines = List.filled_by(16, at => {
     ms = (60_000 * at + per_minute / 2) / per_minute
-    "{1772474400 + ms / 1000}.{(ms % 1000).zero_pad(3)},{if at % 2 == 0 { "R" } else { "L" }},500\n"
+    line_at(1_772_474_400_000 + ms, if at % 2 == 0 { "R,500" } else { "L,500" })
   })
 
   lines.join("")
@@ -267,7 +283,7 @@ fn even_grid(per_minute: Int) -> Text {
 test "a slow beat is found, with one strike to a beat" with scenarios {
   per_minute = each(40..=60)
   with_tool(() => {
-    expect run_command("pack log n.tap -t 0s").exit_code == 0
+    expect_packs("log n.tap -t 0s")
     expect run_command("add - n.tap", input: even_steps(per_minute))
       == added("16 strikes, skipped 0")
     expect run_command("grid n.tap --from 2026-03-02")
@@ -284,7 +300,7 @@ fn days_printed(command: Str) -> List<Text> {
 
 test "grids can be limited to some days, in the local time zone" with scenarios {
   with_tool(() => {
-    expect run_command("pack - book", input: "80000,L,1\n90000,R,1\n180000,L,1\n").exit_code == 0
+    expect_packs("- book", input: "80000,L,1\n90000,R,1\n180000,L,1\n")
     expect days_printed("grid book") == ["1970-01-01", "1970-01-02", "1970-01-03"]
     expect days_printed("grid book --from 1970-01-02 --to 1970-01-02") == ["1970-01-02"]
     expect days_printed("TZ=JST-9 grid book --to 1970-01-02") == ["1970-01-02", "1970-01-02"]
@@ -296,7 +312,7 @@ const backward_days = failure(2, "--from is after --to (see --help)")
 
 test "--from after --to is a bad command line, and equal days are fine" with scenarios {
   with_tool(() => {
-    expect run_command("pack - swing.tap", input: swung_lines(1772388000, 7, 64)).exit_code == 0
+    expect_packs("- swing.tap", input: swung_lines(1772388000, 7, 64))
     expect run_command("grid swing.tap --from 2026-03-02 --to 2026-03-01") == backward_days
     expect run_command("grid swing.tap --from 2026-03-05 --to 2026-03-05")
       == CommandResult { stdout: grid.legend }
@@ -316,7 +332,7 @@ test "any two days with practice print all the days between them, or are refused
   days = practice_days.map(day => day.0)
   with_tool(() => {
     log = practice_days.map(day => "{86_400 * day.1},L,1\n").join("")
-    expect run_command("pack - book", input: log).exit_code == 0
+    expect_packs("- book", input: log)
     command = "grid book --from {days[from]} --to {days[to]}"
     if from <= to {
       expect days_printed(command) == days[from..=to]
@@ -333,7 +349,7 @@ const three_days = "80000.0,L,1\n86399.5,R,2\n86400.5,L,3\n90000.0,R,4\n180000.0
 
 test "restore picks whole phrases, by the local day on which each starts" with scenarios {
   with_tool(() => {
-    expect run_command("pack - book -t 0s", input: three_days).exit_code == 0
+    expect_packs("- book -t 0s", input: three_days)
     expect run_command("restore book --to 1970-01-01")
       == CommandResult { stdout: "{header}80000.0,L,1\n86399.5,R,2\n86400.5,L,3\n" }
     expect run_command("restore book --from 1970-01-02 --to 1970-01-02").stdout
@@ -348,7 +364,7 @@ test "restore picks whole phrases, by the local day on which each starts" with s
 
 test "restore only needs the time zone if it's asked for some days or local times" with scenarios {
   with_tool(() => {
-    expect run_command("pack log book -t 0s").exit_code == 0
+    expect_packs("log book -t 0s")
     expect run_command("TZ=No/Where restore book") == CommandResult { stdout: short_log }
     refusal = run_command("TZ=No/Where grid book")
     expect refusal.exit_code == 1
@@ -360,7 +376,7 @@ test "restore only needs the time zone if it's asked for some days or local time
 
 test "days counts the strikes and phrases that start on each day" with scenarios {
   with_tool(() => {
-    expect run_command("pack - book -t 500us", input: three_days).exit_code == 0
+    expect_packs("- book -t 500us", input: three_days)
     expect run_command("days -", input: read_file_bytes("book") else []).stdout == """
       tolerance 0.5ms
       1970-01-01  3 strikes, 2 phrases
@@ -383,7 +399,7 @@ const falls_back = "TZ=AAA0BBB,J2/0,J11/0:30"
 test "a day that comes around again has one line, in order of date" with scenarios {
   with_tool(() => {
     log = "860400,L,1\n862800,R,2\n863000,L,3\n864600,R,4\n"
-    expect run_command("pack - book -t 0s", input: log).exit_code == 0
+    expect_packs("- book -t 0s", input: log)
     expect run_command("{falls_back} days book").stdout.lines()[1..] == [
       "1970-01-10  2 strikes, 2 phrases",
       "1970-01-11  2 strikes, 2 phrases",
@@ -470,7 +486,7 @@ test "strikes that the wall clock showed alike print apart, whichever days are a
     with scenarios {
   with_tool(() => {
     log = "859200,L,1\n861600,L,1\n862800,L,1\n865200,L,1\n865800,L,1\n"
-    expect run_command("pack - book -t 0s", input: log).exit_code == 0
+    expect_packs("- book -t 0s", input: log)
     expect run_command("{falls_back} restore book --local").stdout == """
       time,foot,strength
       1970-01-10 23:40:00,L,1
@@ -487,7 +503,7 @@ test "strikes that the wall clock showed alike print apart, whichever days are a
 
 test "only restore takes --local, and no command reads its lines" with scenarios {
   with_tool(() => {
-    expect run_command("pack log book").exit_code == 0
+    expect_packs("log book")
     expect run_command("restore --help").stdout.contains("\n  --local ")
     for command in ["pack log new", "add log book", "grid book", "days book"] {
       expect run_command("{command} --local") == failure(2, "unknown option --local (see --help)")
@@ -497,6 +513,54 @@ test "only restore takes --local, and no command reads its lines" with scenarios
       expect run_command(command, input: "{header}2026-03-03 18:00:00.000,R,544\n")
         == failure(1, "line 2: {strikes.Problem.bad_time.message}")
     }
+  })
+}
+
+test "a joined log goes through every command" with scenarios {
+  monday = "\u{feff}time,foot,strength\r\n1772388000.00,L,65535\r\n"
+    + "1772388000.30,R,15\r\n1772388000.31,R,16\r\n\r\n"
+  tuesday = "\u{feff}{header}1772474400.0,L,0\n1772474401.5,R,100\n1772474403.01,L,100\n"
+  with_tool(() => {
+    write_file("joined.csv", monday + tuesday)
+    expect run_command("pack joined.csv n.tap -t 500us")
+      == CommandResult { stdout: "packed 6 strikes into 44 bytes\n" }
+    expect run_command("pack - n.tap", input: "5,R,1\n")
+      == failure(2, "\"n.tap\": it already exists")
+    expect run_command("restore n.tap").stdout == """
+      time,foot,strength
+      1772388000.00,L,63488
+      1772388000.30,R,15
+      1772388000.31,R,17
+      1772474400.00,L,0
+      1772474401.50,R,100
+      1772474403.01,L,100
+
+      """
+    expect run_command("grid n.tap").stdout == """
+      X loud, x medium, o soft, a digit for several strikes, . an empty slot
+
+      2026-03-01 18:00:00  3 strikes, free timing, half a second to a cell
+      L |X         |
+      R |      2   |
+
+      2026-03-02 18:00:00  2 strikes, free timing, half a second to a cell
+      L |o         |          |          |          |
+      R |          |          |          |x         |
+
+      2026-03-02 18:00:03  1 strike, free timing, half a second to a cell
+      L |x         |
+      R |          |
+
+      """
+    expect run_command("days n.tap --from 2026-03-02").stdout
+      == "tolerance 0.5ms\n2026-03-02  3 strikes, 2 phrases\ntotal  3 strikes, 2 phrases\n"
+    expect run_command("days joined.csv") == failure(1, "this isn't a tap notebook")
+
+    // A mid-session join is refused if its log has more decimals than the notebook.
+    finer = "1772474401.500,R,100\n1772474403.010,L,100\n1772474403.010,R,9\n"
+    expect run_command("add - n.tap", input: finer) == bad_overlap("1772474403.01")
+    jump = "1772474401.5,R,100\n1772474403.01,L,100\n1772474403.01,R,9\n"
+    expect run_command("add - n.tap", input: jump) == added("1 strike, skipped 2")
   })
 }
 
@@ -537,10 +601,10 @@ test "every command refuses a damaged notebook, whichever days are asked for" wi
 test "packing never replaces a file" with scenarios {
   with_tool(() => {
     expect run_command("pack log log").exit_code == 2 and read_file("log") == short_log
-    expect run_command("pack log book").exit_code == 0
+    expect_packs("log book")
     first = read_file_bytes("book")
     expect run_command("pack other book").exit_code == 2
-    expect run_command("pack log book").exit_code == 0
+    expect_packs("log book")
     expect read_file_bytes("book") == first
   })
 }
@@ -638,7 +702,7 @@ test "so can one whose next strike is like the last, and within the tolerance of
 
 test "a notebook that a faulty clock has shut says when it ends" with scenarios {
   with_tool(() => {
-    expect run_command("pack - book -t 0s", input: "1772388000.000,R,500\n").exit_code == 0
+    expect_packs("- book -t 0s", input: "1772388000.000,R,500\n")
     expect run_command("add - book", input: "2772388001.000,R,500\n")
       == added("1 strike, skipped 0")
     refusal = run_command("add - book", input: "1772474400.000,R,500\n")
@@ -658,7 +722,7 @@ test "any such refusal gives the last time just as restore prints it" (
 
   with_tool(() => {
     log = "0,L,1\n{Int(seconds) + 1}{fractions[0]},L,1\n"
-    expect run_command("pack - book -t {tolerance}us", input: log).exit_code == 0
+    expect_packs("- book -t {tolerance}us", input: log)
     end = "{run_command("restore book").stdout.lines()[2].cut(',').0}"
     refusal = run_command("TZ=No/Where add - book", input: "0{fractions[1]},R,1\n")
     expect refusal.exit_code == 1 and refusal.stderr.ends_with(" {end}\n")
@@ -667,7 +731,7 @@ test "any such refusal gives the last time just as restore prints it" (
 
 test "an add that's refused, or has nothing to add, leaves the notebook as it is" with scenarios {
   with_tool(() => {
-    expect run_command("pack log book").exit_code == 0
+    expect_packs("log book")
     before = read_file_bytes("book")
     expect run_command("add - book", input: "20,L,1\n21,R,4") == cut_short(2)
     expect run_command("add - book", input: header) == no_strikes
@@ -685,7 +749,7 @@ test "an add that's refused, or has nothing to add, leaves the notebook as it is
 
 test "a notebook gains decimals from a log that adds strikes, and never loses any" with scenarios {
   with_tool(() => {
-    expect run_command("pack - book -t 0s", input: "1.5,L,1\n").exit_code == 0
+    expect_packs("- book -t 0s", input: "1.5,L,1\n")
     expect run_command("add - book", input: "1.500,L,1\n2,R,2\n") == added("1 strike, skipped 1")
     expect run_command("add - book", input: "3.1,L,3\n") == added("1 strike, skipped 0")
     expect run_command("restore book").stdout == "{header}1.500,L,1\n2.000,R,2\n3.100,L,3\n"
@@ -695,7 +759,7 @@ test "a notebook gains decimals from a log that adds strikes, and never loses an
 test "the overlap goes by the tolerance that I chose, even if it's under one decimal"
     with scenarios {
   with_tool(() => {
-    expect run_command("pack - book -t 5ms", input: "7,L,1\n").exit_code == 0
+    expect_packs("- book -t 5ms", input: "7,L,1\n")
     expect run_command("add - book", input: "7.005,L,1\n") == added("0 strikes, skipped 1")
     expect run_command("add - book", input: "7.005,R,1\n") == bad_overlap("7")
     expect run_command("add - book", input: "7.005001,R,1\n") == added("1 strike, skipped 0")
@@ -706,7 +770,7 @@ test "the overlap goes by the tolerance that I chose, even if it's under one dec
 test "add writes large counts with commas" with scenarios {
   lines = List.filled_by(2_500, at => "{at},L,1\n")
   with_tool(() => {
-    expect run_command("pack - book", input: lines[..1_000].join("")).exit_code == 0
+    expect_packs("- book", input: lines[..1_000].join(""))
     expect run_command("add - book", input: lines.join("")) == added("1,500 strikes, skipped 1,000")
   })
 }
@@ -714,7 +778,7 @@ test "add writes large counts with commas" with scenarios {
 // Runs a scene in which "book" has the short log, and there are two logs that go on from it.
 fn with_notebook(scene: fn()) {
   with_tool(() => {
-    expect run_command("pack log book").exit_code == 0
+    expect_packs("log book")
     write_file("monday", "{short_log}20.000,L,5\n")
     write_file("tuesday", "30.0001,R,6\n")
     scene()
