@@ -44,9 +44,6 @@ None.
   sixteenths or sextuplets.
 - Sixteen even steps at 40 to 60 a minute are drawn with one strike to a beat, unless free timing is
   cheaper.
-- A foot that's up to 40 ms late doesn't change the rhythm of swung eighths at 120 bpm and 5ms, if
-  the feet are random and the jitter is a Gaussian 4 ms. After a hundred such phrases, at least 90%
-  of the beats are drawn swung, and 200 take at most 15% more room than with even feet.
 - A grid's rows needn't start on the bar. The swing goes by the beats as they're drawn, so a swung
   phrase that's drawn at half tempo, or in straight eighths or sixteenths, prints none.
 - In a grid, loud and soft are relative to the phrase's median strength.
