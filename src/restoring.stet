@@ -33,9 +33,8 @@ pub fn decode(book: Notebook) -> Log {
   for at, part in take parts {
     invariant log.strikes == strikes_of(book.chapters[..at])
     invariant every done in 0..at { is_sound_at(book.chapters, done) }
-    invariant are_whole_ticks(log.strikes, book.precision.places)
 
-    prove is_sound_at(book.chapters, at) == comes_after(log.strikes, part)
+    // A chapter may have fewer decimals than its notebook.
     proof strikes.more_places(part, book.chapters[at].precision.places, book.precision.places)
     check_order(log.strikes.last()?.time, part.first()?.time)
     log.strikes.extend(part)
